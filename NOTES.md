@@ -1,0 +1,15 @@
+# Notes
+
+## Open questions
+- **What does the telescope do with a target that it can't see?** The spec doesn't say. Here it keeps to the list's order, skips that target without turning or losing time, and never waits for it to rise or comes back to it. An exposure that meets an obstacle stops there, and isn't resumed. A telescope that behaved otherwise would reach the later targets at other times.
+- **Does the mount look ahead before it turns?** Here it does. It unwinds before an exposure that would otherwise reach the cable limit partway through.
+- **How often is an exposure sampled?** Here at every whole second, including its first and its last.
+- **What makes a target late?** Here it's starting after the `start_by` time in its row. A target with no such time is never late, but the time that unwinding cost it is still shown.
+
+## Rules that must always hold
+1. No exposure looks at a mountain: the target is above the skyline at every sampled moment.
+2. No exposure begins before dusk or runs past dawn.
+3. The cables' winding carries over from one target to the next, and never resets at north.
+4. The cables are never wound past their limits, and the mount never moves faster than it can.
+5. Exposures, turns and waits add up exactly to the night's elapsed time, in whole seconds.
+6. Every target is accounted for, in order. It gets its whole exposure, or I'm told what stopped it.
