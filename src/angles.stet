@@ -1,0 +1,34 @@
+// Angles are whole millidegrees, so that rotation adds up exactly however long the night is.
+
+pub const degree = 1000
+pub const right_angle = 90 * degree
+pub const half_turn = 180 * degree
+pub const full_turn = 360 * degree
+
+// A compass bearing, which is 0 at north and grows through east.
+pub type Azimuth = Int where 0 <= it < full_turn
+pub type Altitude = Int where -right_angle <= it <= right_angle
+
+pub data Direction { azimuth: Azimuth, altitude: Altitude }
+
+// Rounds to the nearest millidegree.
+pub fn from_degrees(degrees: F64) -> Int {
+  (degrees * F64(degree)).round().to_int() else panic("an angle is finite, and of a modest size")
+}
+
+// The shortest rotation that faces `azimuth`, for a mount that has wound `winding` from north.
+// Clockwise is positive, and is the way that exactly half a turn goes.
+pub fn shortest_turn(winding: Int, azimuth: Azimuth) -> Int {
+  claim (winding + result).floor_mod(full_turn) == azimuth
+  claim -half_turn < result <= half_turn
+
+  clockwise = (azimuth - winding.floor_mod(full_turn)).floor_mod(full_turn)
+  if clockwise > half_turn { clockwise - full_turn } else { clockwise }
+}
+
+test "the shortest turn crosses north, from any winding" {
+  expect shortest_turn(350_000, 10_000) == 20_000
+  expect shortest_turn(10_000, 350_000) == -20_000
+  expect shortest_turn(-370_000, 10_000) == 20_000
+  expect shortest_turn(270_000, 90_000) == 180_000
+}
