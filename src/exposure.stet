@@ -1,0 +1,120 @@
+// Follows one star across the sky a second at a time, until its exposure is done or has to stop.
+import ./angles { Direction, full_turn, half_turn }
+import ./mount { Pointing }
+import ./site { Site }
+import ./sky { Coordinates, Instant }
+
+pub type Obstacle = dawn | skyline | altitude_limit | too_fast | cable_limit
+
+// The first second that couldn't be observed, and where the mount would have had to point then.
+pub data Stop { obstacle: Obstacle, at: Instant, pointing: Pointing }
+
+// `path` has the mount's pointing at each second from `start`, so it has one more sample than the
+// exposure has seconds. It's empty if even the first couldn't be observed.
+pub data Exposure { start: Instant, path: List<Pointing>, stop: Stop? }
+
+pub fn Exposure.seconds(self) -> Int {
+  if @path.is_empty() { 0 } else { @path.size - 1 }
+}
+
+// Exposes `star` for up to `seconds`. At `start`, the mount has reached it and is at `first`.
+pub fn expose(
+  site: Site,
+  dawn: Instant,
+  star: Coordinates,
+  start: Instant,
+  first: Pointing,
+  seconds: Int,
+) -> Exposure {
+  require seconds >= 1
+  proved require faces(site, star, start, first)
+  claim result.start == start and result.is_safe(site, dawn, star)
+  claim result.is_explained(site, dawn, star, seconds)
+  claim if result.path.size > 0 { result.path[0] == first }
+
+  var path = List<Pointing>(), previous = first
+  while path.size <= seconds {
+    invariant previous == (path.last() else first) and (path.first() else first) == first
+    invariant path.size <= seconds + 1
+    invariant Exposure { start, path, stop: none }.is_safe(site, dawn, star)
+
+    at = start + path.size
+    seen = sky.star_direction(site.place, star, at)
+    pointing = previous.toward(seen)
+    if obstacle_at(site, at > dawn, seen, previous, pointing) is some(obstacle) {
+      return Exposure { start, path, stop: Stop { obstacle, at, pointing } }
+    }
+
+    path.push(pointing)
+    previous = pointing
+  }
+
+  Exposure { start, path, stop: none }
+}
+
+// The cable limit comes last, so that it's only blamed when unwinding could help.
+fn obstacle_at(
+  site: Site,
+  is_light: Bool,
+  seen: Direction,
+  from: Pointing,
+  to: Pointing,
+) -> Obstacle? {
+  if is_light { return :dawn }
+  if site.skyline.hides(seen) { return :skyline }
+  if not site.mount.altitude.allows(to.altitude) { return :altitude_limit }
+  if site.mount.seconds_to_move(from, to) > 1 { return :too_fast }
+  if not site.mount.azimuth.allows(to.winding) { return :cable_limit }
+  none
+}
+
+pub spec fn faces(site: Site, star: Coordinates, at: Instant, pointing: Pointing) -> Bool {
+  sky.star_direction(site.place, star, at) returns _
+    and sky.star_direction(site.place, star, at).azimuth == pointing.winding.floor_mod(full_turn)
+    and sky.star_direction(site.place, star, at).altitude == pointing.altitude
+}
+
+pub spec fn clears_skyline(site: Site, star: Coordinates, at: Instant) -> Bool {
+  sky.star_direction(site.place, star, at) returns _
+    and site.skyline.hides(sky.star_direction(site.place, star, at)) returns _
+    and not site.skyline.hides(sky.star_direction(site.place, star, at))
+}
+
+// At every sample, it's not past dawn, the star is above the skyline, and the mount faces it from
+// within its limits. Between samples the winding never jumps, at north or anywhere else.
+pub spec fn Exposure.is_safe(self, site: Site, dawn: Instant, star: Coordinates) -> Bool {
+  (every i, pointing in @path {
+    @start + i <= dawn
+      and clears_skyline(site, star, @start + i)
+      and faces(site, star, @start + i, pointing)
+      and site.mount.azimuth.min <= pointing.winding <= site.mount.azimuth.max
+      and site.mount.altitude.min <= pointing.altitude <= site.mount.altitude.max
+  })
+    and every i in 1..@path.size {
+      site.mount.can_move(@path[i - 1], @path[i], 1)
+        and (@path[i].winding - @path[i - 1].winding).abs() <= half_turn
+    }
+}
+
+// The exposure is whole, or else its obstacle really is there at the very next second.
+pub spec fn Exposure.is_explained(
+  self,
+  site: Site,
+  dawn: Instant,
+  star: Coordinates,
+  wanted: Int,
+) -> Bool {
+  stop = @stop else return @path.size == wanted + 1
+  is_there = match stop.obstacle {
+    :dawn => stop.at > dawn
+    :skyline => not clears_skyline(site, star, stop.at)
+    :altitude_limit => not site.mount.altitude.allows(stop.pointing.altitude)
+    :too_fast => @path.last() is some(last) and not site.mount.can_move(last, stop.pointing, 1)
+    :cable_limit => not site.mount.azimuth.allows(stop.pointing.winding)
+  }
+
+  is_there
+    and @path.size <= wanted
+    and stop.at == @start + @path.size
+    and faces(site, star, stop.at, stop.pointing)
+}
