@@ -52,7 +52,7 @@ pub fn expose(
   Exposure { start, path, stop: none }
 }
 
-// The cable limit comes last, so that it's only blamed when unwinding could help.
+// If there are several, this names the one in the sky before any of the mount's.
 fn obstacle_at(
   site: Site,
   is_light: Bool,

@@ -1,0 +1,143 @@
+// What the telescope does about one target: it waits if it has to, turns, and exposes.
+import ./angles { full_turn }
+import ./exposure { Exposure, Stop, expose, faces }
+import ./mount { Pointing }
+import ./night { Night }
+import ./site { Site }
+import ./sky { Coordinates, Instant }
+
+pub type ExposureSeconds = Int where it >= 1
+
+pub data Target {
+  name: Text,
+  star: Coordinates,
+  seconds: ExposureSeconds,
+  not_before: Instant? = none,
+  start_by: Instant? = none,
+}
+
+// The telescope between two targets.
+pub data State { at: Instant, pointing: Pointing }
+
+// The short turn that wasn't taken, and where it would have led past the cable limit.
+pub data Unwinding { short_rotation: Int, overwound: Stop }
+
+pub data Visit {
+  target: Target,
+  from: State,
+  wait_seconds: Int = 0,
+  turn_seconds: Int = 0,
+  exposure: Exposure,
+  unwinding: Unwinding? = none,
+}
+
+// A target that wouldn't get even one second is skipped, at no cost in time or rotation.
+pub fn Visit.is_skipped(self) -> Bool { @exposure.seconds() == 0 }
+
+pub fn Visit.end(self) -> State {
+  if @is_skipped() { return @from }
+  seconds = @exposure.seconds()
+  State { at: @exposure.start + seconds, pointing: @exposure.path[seconds] }
+}
+
+// How far the turn wound the cables.
+pub fn Visit.rotation(self) -> Int {
+  if @is_skipped() { 0 } else { @exposure.path[0].winding - @from.pointing.winding }
+}
+
+pub fn Visit.seconds_late(self) -> Int {
+  deadline = @target.start_by else return 0
+  if @is_skipped() or @exposure.start <= deadline { 0 } else { @exposure.start - deadline }
+}
+
+// The rules that every visit keeps.
+pub spec fn Visit.is_sound(self, site: Site, night: Night) -> Bool {
+  @exposure.is_safe(site, night.dawn, @target.star)
+    and @exposure.is_explained(site, night.dawn, @target.star, @target.seconds)
+    and @exposure.start >= night.dusk
+    and @exposure.start >= (@target.not_before else night.dusk)
+    and @adds_up()
+    and (@is_skipped() or site.mount.can_move(@from.pointing, @exposure.path[0], @turn_seconds))
+}
+
+// The wait and the turn exactly fill the time before the exposure.
+pub spec fn Visit.adds_up(self) -> Bool {
+  if @is_skipped() { return @wait_seconds == 0 and @turn_seconds == 0 }
+  @wait_seconds >= 0
+    and @turn_seconds >= 0
+    and @from.at + @wait_seconds + @turn_seconds == @exposure.start
+}
+
+// Turns the short way, unless that would overwind the cables and another way exposes for longer.
+pub fn observe(site: Site, night: Night, from: State, target: Target) -> Visit {
+  claim result.from == from and identical(result.target, target) and result.is_sound(site, night)
+
+  var best = attempt(site, night, from, target, 0)
+  overwound = best.overwound(site) else return best
+  short_rotation =
+    (best.exposure.path.first() else overwound.pointing).winding - from.pointing.winding
+
+  // These are in order of length. A star circles at most about once in a night, so a third lap
+  // can't make room that the second didn't.
+  back = if short_rotation > 0 { -1 } else { 1 }
+  for laps in [back, -back, 2 * back, -2 * back] {
+    invariant best.from == from and identical(best.target, target) and best.is_sound(site, night)
+
+    other = attempt(site, night, from, target, laps)
+    if other.is_better_than(best, site) {
+      best = Visit { ..other, unwinding: Unwinding { short_rotation, overwound } }
+    }
+  }
+
+  best
+}
+
+// The exposure's stop, if the mount would be past its cable limit there.
+fn Visit.overwound(self, site: Site) -> Stop? {
+  stop = try @exposure.stop
+  if site.mount.azimuth.allows(stop.pointing.winding) { none } else { stop }
+}
+
+// If the target is skipped either way, a turn that the cables allow shows the real reason.
+fn Visit.is_better_than(self, other: Visit, site: Site) -> Bool {
+  if @is_skipped() and other.is_skipped() {
+    return @overwound(site) is none and other.overwound(site) is not none
+  }
+
+  @exposure.seconds() > other.exposure.seconds()
+}
+
+// The visit whose turn is `laps` full turns clockwise of the shortest.
+fn attempt(site: Site, night: Night, from: State, target: Target, laps: Int) -> Visit {
+  claim result.from == from and identical(result.target, target) and result.is_sound(site, night)
+
+  arrival = catch_up(site, night, from, target, laps)
+  exposure = expose(site, night.dawn, target.star, arrival.at, arrival.pointing, target.seconds)
+  if exposure.seconds() == 0 { return Visit { target, from, exposure } }
+
+  turn_seconds = site.mount.seconds_to_turn(from.pointing, arrival.pointing)
+  Visit { target, from, wait_seconds: arrival.at - from.at - turn_seconds, turn_seconds, exposure }
+}
+
+// The target moves while the mount turns. This finds the first second at which the exposure may
+// start and the mount can have settled on it, and gives up once that's past dawn.
+fn catch_up(site: Site, night: Night, from: State, target: Target, laps: Int) -> State {
+  claim faces(site, target.star, result.at, result.pointing)
+  claim result.at >= night.dusk and result.at >= (target.not_before else night.dusk)
+  claim result.at > night.dawn
+    or from.at + site.mount.seconds_to_turn(from.pointing, result.pointing) <= result.at
+
+  var at = max(from.at, night.dusk)
+  if target.not_before is some(allowed) { at = max(at, allowed) }
+
+  var goal = from.pointing.toward(sky.star_direction(site.place, target.star, at))
+  goal.winding += laps * full_turn
+  while at <= night.dawn and site.mount.seconds_to_turn(from.pointing, goal) > at - from.at {
+    invariant faces(site, target.star, at, goal)
+
+    at += 1
+    goal = goal.toward(sky.star_direction(site.place, target.star, at))
+  }
+
+  State { at, pointing: goal }
+}
