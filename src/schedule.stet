@@ -1,0 +1,69 @@
+// Works through an observing list in order.
+import ./night { Night }
+import ./site { Site }
+import ./sky { Instant }
+import ./visit { State, Target, Visit, observe }
+
+pub type Schedule {
+  pub readonly start: State,
+  pub readonly visits: List<Visit>,
+  pub readonly end: State,
+}
+  // Each visit begins at the very time and winding at which the one before it ended.
+  claim every i, visit in @visits {
+    visit.from == if i == 0 { @start } else { @visits[i - 1].end() }
+  }
+  claim @end == if @visits.last() is some(last) { last.end() } else { @start }
+  // Exposures, turns and waits add up to the elapsed time.
+  claim @end.at - @start.at
+    == @visits.sum(visit => visit.exposure.seconds())
+      + @visits.sum(visit => visit.turn_seconds)
+      + @visits.sum(visit => visit.wait_seconds)
+
+// In seconds.
+pub data Totals { exposing: Int, turning: Int, waiting: Int, elapsed: Int }
+
+// The mount is parked until `start`.
+pub fn follow(site: Site, night: Night, start: Instant, targets: [Target]) -> Schedule {
+  claim result.start == State { at: start, pointing: site.mount.parked }
+  claim result.visits.size == targets.size
+  claim every i, visit in result.visits { identical(visit.target, targets[i]) }
+  claim every visit in result.visits { visit.is_sound(site, night) }
+
+  parked = State { at: start, pointing: site.mount.parked }
+  var schedule = Schedule { start: parked, visits: [], end: parked }
+  for done, target in targets {
+    invariant schedule.start == parked and schedule.visits.size == done
+    invariant every i, visit in schedule.visits { identical(visit.target, targets[i]) }
+    invariant every visit in schedule.visits { visit.is_sound(site, night) }
+
+    schedule.add(observe(site, night, schedule.end, target))
+  }
+
+  schedule
+}
+
+fn Schedule.add(edit self, take visit: Visit) {
+  proved require visit.from == @end and visit.adds_up()
+  claim @start == old @start and identical(@visits, old @visits + [old visit])
+
+  @end = visit.end()
+  @visits.push(visit)
+}
+
+pub fn Schedule.totals(self) -> Totals {
+  claim result.exposing + result.turning + result.waiting == result.elapsed
+  claim result.elapsed == @end.at - @start.at
+
+  Totals {
+    exposing: @visits.sum(visit => visit.exposure.seconds()),
+    turning: @visits.sum(visit => visit.turn_seconds),
+    waiting: @visits.sum(visit => visit.wait_seconds),
+    elapsed: @end.at - @start.at,
+  }
+}
+
+// Every target gets its whole exposure, and none is late.
+pub fn Schedule.is_as_planned(self) -> Bool {
+  @visits.all(visit => visit.exposure.stop is none and visit.seconds_late() == 0)
+}
