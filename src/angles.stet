@@ -16,6 +16,8 @@ pub fn from_degrees(degrees: F64) -> Int {
   (degrees * F64(degree)).round().to_int() else panic("an angle is finite, and of a modest size")
 }
 
+pub fn to_degrees(angle: Int) -> F64 { F64(angle) / F64(degree) }
+
 // The shortest rotation that faces `azimuth`, for a mount that has wound `winding` from north.
 // Clockwise is positive, and is the way that exactly half a turn goes.
 pub fn shortest_turn(winding: Int, azimuth: Azimuth) -> Int {
