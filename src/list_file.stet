@@ -1,0 +1,115 @@
+// Reads an observing list from CSV.
+import csv
+import time
+import ./night { Night }
+import ./sky { Coordinates, Instant }
+import ./visit { ExposureSeconds, Target }
+
+pub data Invalid { line: Int, message: Text }
+
+const required_columns: List<Text> = ["name", "ra", "dec", "exposure"]
+const optional_columns: List<Text> = ["not_before", "start_by", "note"]
+
+// The list's clock times are taken to be in `night`.
+pub fn parse(text: Str, night: Night) -> List<Target> {
+  read_rows(text, night) catch csv.ParseError(e) {
+    fail Invalid { line: e.line, message: "{e.kind.message()}" }
+  }
+}
+
+fn read_rows(text: Str, night: Night) -> List<Target> {
+  var rows = csv.named_reader(text, ',')
+  rows.rename_columns(name => name.trim().lower_ascii())
+  check_columns(rows)
+
+  var targets = List<Target>()
+  while rows.next() {
+    if rows.row.all(cell => cell.is_blank()) { continue }  // This is a spreadsheet's empty row.
+    targets.push(read_target(rows, night))
+  }
+
+  targets
+}
+
+// An unknown column is refused, since a misspelled `start_by` would hide every late target.
+fn check_columns(header: csv.Reader) {
+  known = required_columns + optional_columns
+  for name in header.names {
+    if not known.has(name) {
+      fail invalid(header, "the column \"{name}\" isn't one of {known.join(", ")}")
+    }
+  }
+
+  for name in required_columns {
+    if not header.names.has(name) { fail invalid(header, "the column \"{name}\" is missing") }
+  }
+}
+
+fn read_target(row: csv.Reader, night: Night) -> Target {
+  name = cell(row, "name")
+  if name.is_empty() { fail invalid(row, "name is blank") }
+  right_ascension = parse_right_ascension(cell(row, "ra"))
+    else fail invalid(row, "ra must be hours like 05:34:31.9, or degrees from 0 to below 360")
+  declination = parse_declination(cell(row, "dec"))
+    else fail invalid(row, "dec must be from -90 to 90 degrees, like +22:00:52 or 22.014")
+  seconds = parse_seconds(cell(row, "exposure"))
+    else fail invalid(row, "exposure must be a whole number of seconds, from 1 up")
+
+  not_before = read_time(row, "not_before", night)
+  start_by = read_time(row, "start_by", night)
+  if not_before is some(earliest) and start_by is some(latest) and latest < earliest {
+    fail invalid(row, "start_by is earlier than not_before")
+  }
+
+  Target { name, star: Coordinates { right_ascension, declination }, seconds, not_before, start_by }
+}
+
+fn read_time(row: csv.Reader, column: Str, night: Night) -> Instant? {
+  text = cell(row, column)
+  if text.is_empty() { return none }
+  if time.TimeOfDay.parse(text) is some(shown) and shown.ms == 0 { return night.instant(shown) }
+  fail invalid(row, "{column} must be a time like 21:30 or 02:15:30")
+}
+
+// A column that's left out reads as blank.
+fn cell(row: csv.Reader, column: Str) -> Text { (row.get(column) else "").trim() }
+
+fn invalid(row: csv.Reader, message: Str) -> Invalid { Invalid { line: row.line, message } }
+
+fn parse_seconds(text: Str) -> ExposureSeconds? { ExposureSeconds.of(try text.to_int()) }
+
+fn parse_right_ascension(text: Str) -> F64? {
+  degrees = text.to_float() else (15.0 * try parse_sexagesimal(text))
+  if 0.0 <= degrees < 360.0 { degrees } else { none }
+}
+
+fn parse_declination(text: Str) -> F64? {
+  degrees = text.to_float() else try parse_signed_sexagesimal(text)
+  if -90.0 <= degrees <= 90.0 { degrees } else { none }
+}
+
+// The sign covers all the parts, even in -00:30:00.
+fn parse_signed_sexagesimal(text: Str) -> F64? {
+  if text.strip_prefix("-") is some(rest) { return -(try parse_sexagesimal(rest)) }
+  parse_sexagesimal(text.trim_prefix("+"))
+}
+
+// Reads 12:34:56.7 or 12:34.9, with colons or spaces.
+fn parse_sexagesimal(text: Str) -> F64? {
+  parts = if text.has(':') { text.split(':').list() } else { text.words().list() }
+  match parts {
+    [whole, minutes] => (try parse_whole(whole)) + (try parse_sixtieths(minutes))
+    [whole, minutes, seconds] if not minutes.has('.') => (try parse_whole(whole))
+      + (try parse_sixtieths(minutes))
+      + (try parse_sixtieths(seconds)) / 60.0
+    else => none
+  }
+}
+
+fn parse_whole(text: Str) -> F64? { F64(try text.parse_digits(10)) }
+
+fn parse_sixtieths(text: Str) -> F64? {
+  if not text.bytes.all(byte => byte.is_digit() or byte == '.') { return none }
+  count = try text.to_float()
+  if count < 60.0 { count / 60.0 } else { none }
+}

@@ -1,0 +1,56 @@
+import ./fixtures { midnight, ten_hours }
+
+fn complaint(text: Str) -> Text {
+  _ = parse(text, ten_hours) catch e { return "{e.line}: {e.message}" }
+  "accepted"
+}
+
+fn row_complaint(row: Str) -> Text {
+  complaint("name,ra,dec,exposure,not_before,start_by\nfine,0,0,1,,\n{row}\n")
+}
+
+test "columns may be in any order or case, and times run on past midnight" {
+  text = "Exposure, name, RA, dec, start_by, not_before, note\r\n,,,,,,\r\n"
+    + "600,\"M1, the Crab\", 05:30:00, +22:30:00, 00:00:30, 23:00, in H-alpha\r\n"
+  crab = Target {
+    name: "M1, the Crab",
+    star: Coordinates { right_ascension: 82.5, declination: 22.5 },
+    seconds: 600,
+    not_before: midnight - 3600,
+    start_by: midnight + 30,
+  }
+
+  expect parse(text, ten_hours) == [crab]
+}
+
+test "a right ascension is hours if it has parts, and otherwise degrees" {
+  expect parse_right_ascension(each("05:30:00", "5 30  00.0", "05:30", "82.5")) == 82.5
+  expect (parse_right_ascension("05:34:31.94") else 0.0).is_near(83.63308, 0.00001)
+  expect parse_right_ascension(each("24:00:00", "360", "-1", "5:60:00", "5:0:60", "nan", ""))
+    is none
+  expect parse_right_ascension(each("5::0", "5:-1:0", "5:1.5:0", "5.5:1", "1:2:3:4")) is none
+}
+
+test "a declination keeps its sign when its degrees are zero" {
+  expect parse_declination("-00:30:00") == -0.5
+  expect parse_declination("-16 45") == -16.75
+  expect parse_declination(each("+90:00:00", "90")) == 90.0
+  expect parse_declination(each("90:00:01", "-91", "+-5:00", "--5:00", "++5:00")) is none
+}
+
+test "a bad header is refused" {
+  expect complaint("") == "1: the column \"name\" is missing"
+  expect complaint("name,ra,dec\n") == "1: the column \"exposure\" is missing"
+  expect complaint("name,ra,dec,exposure,startby\n").starts_with("1: the column \"startby\" isn't")
+  expect complaint("name,ra,dec,exposure\n") == "accepted"
+}
+
+test "a bad row is refused, with its line" {
+  expect row_complaint(" ,0,0,1,,") == "3: name is blank"
+  expect row_complaint("x,25:00,0,1,,").starts_with("3: ra must")
+  expect row_complaint("x,0,95,1,,").starts_with("3: dec must")
+  expect row_complaint("x,0,0,{each("0", "-5", "1.5", "")},,").starts_with("3: exposure must")
+  expect row_complaint("x,0,0,1,{each("9pm", "21:00:00.5")},").starts_with("3: not_before must")
+  expect row_complaint("x,0,0,1,01:00,23:00") == "3: start_by is earlier than not_before"
+  expect row_complaint("x,0,0").starts_with("3: ")
+}
