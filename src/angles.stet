@@ -18,6 +18,8 @@ pub fn from_degrees(degrees: F64) -> Int {
 
 pub fn to_degrees(angle: Int) -> F64 { F64(angle) / F64(degree) }
 
+pub fn text(angle: Int) -> Text { "{to_degrees(angle).to_fixed(1)}°" }
+
 // The shortest rotation that faces `azimuth`, for a mount that has wound `winding` from north.
 // Clockwise is positive, and is the way that exactly half a turn goes.
 pub fn shortest_turn(winding: Int, azimuth: Azimuth) -> Int {

@@ -34,6 +34,8 @@ pub data Visit {
 // A target that wouldn't get even one second is skipped, at no cost in time or rotation.
 pub fn Visit.is_skipped(self) -> Bool { @exposure.seconds() == 0 }
 
+pub fn Visit.is_interrupted(self) -> Bool { @exposure.stop is not none and not @is_skipped() }
+
 pub fn Visit.end(self) -> State {
   if @is_skipped() { return @from }
   seconds = @exposure.seconds()

@@ -1,0 +1,18 @@
+Hanle, the night of 2027-01-08
+Dark from 18:51:35 to 05:50:02 (UTC+05:30)
+
+ #  Target   Wait  Turn     Start  Exposed      Az    Alt    Cable  Result
+ 1  M45         0   111  18:53:26     1800  100.7°  62.7°   108.3°  ok
+ 2  M1       2153    41  20:00:00     3600   96.8°  53.4°   110.0°  ok
+ 3  M77         0   113  21:01:53     1800  212.4°  52.8°   222.6°  ok
+ 4  M31         0   295  21:36:48     1200  298.1°  44.1°   -61.0°  ok, unwinds
+ 5  M33         0    28  21:57:16      900  281.3°  47.9°   -77.4°  LATE
+ 6  NGC 253     0     0         -        0       -      -   -77.4°  BLOCKED
+ 7  M74         0    29  22:12:45     3681  263.9°  39.3°   -87.5°  INTERRUPTED
+ 8  M42         0    88  23:15:34     2400  194.7°  50.8°  -150.8°  ok
+ 9  M81      3689   177  01:00:00     7200   16.2°  50.1°    -0.1°  ok
+10  M51      5340    60  04:30:00     4802   49.3°  62.8°    26.1°  INTERRUPTED
+
+From 18:51:35 to 05:50:02, with 0 s left before dawn
+27383 s exposing + 942 s turning + 11182 s waiting = 39507 s elapsed
+7 complete, 2 interrupted, 1 blocked; 1 late
