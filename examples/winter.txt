@@ -13,6 +13,21 @@ Dark from 18:51:35 to 05:50:02 (UTC+05:30)
  9  M81      3689   177  01:00:00     7200   16.2°  50.1°    -0.1°  ok
 10  M51      5340    60  04:30:00     4802   49.3°  62.8°    26.1°  INTERRUPTED
 
+#4 M31
+  Unwinds -284.5° in 295 s: the short turn of +75.4° would have the cables past 270.0° by 21:33:19.
+
+#5 M33
+  Late: it starts 136 s after 21:55:00.
+
+#6 NGC 253
+  Blocked at 22:13:47: it's at altitude 4.8°, behind the 18.6° skyline at azimuth 235.9°.
+
+#7 M74
+  Interrupted at 23:14:06, after 3681 of 5400 s: it's at altitude 26.4°, behind the 26.4° skyline at azimuth 272.6°.
+
+#10 M51
+  Interrupted at 05:50:02, after 4802 of 5400 s: it runs into dawn.
+
 From 18:51:35 to 05:50:02, with 0 s left before dawn
 27383 s exposing + 942 s turning + 11182 s waiting = 39507 s elapsed
 7 complete, 2 interrupted, 1 blocked; 1 late

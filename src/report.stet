@@ -3,13 +3,26 @@ import printf
 import time
 import unicode
 import ./angles
+import ./findings
 import ./night { Night }
 import ./schedule { Schedule }
 import ./site { Site }
 import ./visit { Visit }
 
 pub fn write(site: Site, date: time.Date, night: Night, schedule: Schedule) -> Text {
-  [heading(site, date, night), timetable(night, schedule), summary(night, schedule)].join("\n")
+  var sections: List<Text> = [heading(site, date, night), timetable(night, schedule)]
+  for index, visit in schedule.visits {
+    sentences = findings.describe(site, night, visit)
+    if sentences.is_empty() { continue }
+    sections.push("{label(schedule, index)}\n  {sentences.join("\n  ")}\n")
+  }
+
+  sections.push(summary(night, schedule))
+  sections.join("\n")
+}
+
+fn label(schedule: Schedule, index: Int) -> Text {
+  "#{index + 1} {printf.replace_control_chars(schedule.visits[index].target.name)}"
 }
 
 fn heading(site: Site, date: time.Date, night: Night) -> Text {

@@ -1,0 +1,36 @@
+import ./fixtures { castor, hamal, hanle, midnight, regulus, sirius, ten_hours }
+import ./mount { Pointing }
+import ./sky { Coordinates, Instant }
+import ./visit { State, Target, observe }
+
+// The findings for an hour's exposure, when the mount begins wound to 180 degrees.
+fn findings(site: Site, star: Coordinates, at: Instant = midnight) -> List<Text> {
+  from = State { at, pointing: Pointing { winding: 180_000, altitude: 40_000 } }
+  describe(site, ten_hours, observe(site, ten_hours, from, Target {
+    name: "x",
+    star,
+    seconds: 3600,
+  }))
+}
+
+test "each of the mount's limits is named" {
+  var low = hanle(), slow = hanle(), stiff = hanle()
+  low.mount.altitude.max = 88_000
+  slow.mount.azimuth.speed = 100
+  stiff.mount.azimuth = Axis { min: 0, max: 190_000, speed: 1000 }
+
+  expect findings(low, castor)[0].ends_with("past the mount's limit of 88.0°.")
+  expect findings(slow, castor)[0].ends_with("it moves faster than the mount can follow.")
+  expect findings(stiff, each(sirius, hamal))[0].ends_with("would wind the cables past 190.0°.")
+}
+
+test "a target that's reached at dawn is blocked" {
+  expect findings(hanle(), regulus, ten_hours.dawn) == ["Blocked: dawn comes before it can start."]
+}
+
+test "a target that would set during the unwinding shows both causes" {
+  expect findings(hanle(), hamal, midnight + 4800) == [
+    "Would have to unwind: the short turn of +111.6° would have the cables past 270.0° by 01:21:57.",
+    "Blocked at 01:24:14: it's at altitude 9.8°, behind the 10.0° skyline at azimuth 291.8°.",
+  ]
+}
