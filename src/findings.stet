@@ -1,5 +1,6 @@
 // Puts into words what went wrong with a visit.
 import ./angles
+import ./delays { Delay }
 import ./exposure { Stop }
 import ./mount { Axis }
 import ./night { Night }
@@ -16,6 +17,23 @@ pub fn describe(site: Site, night: Night, visit: Visit) -> List<Text> {
   }
 
   sentences
+}
+
+// This is none if the delay did no harm. `last_turn` names the target of the latest unwinding.
+pub fn cost_of_delay(night: Night, visit: Visit, delay: Delay, last_turn: Str) -> Text? {
+  var gains = List<Text>()
+  if visit.target.start_by is some(deadline) and visit.seconds_late() > 0 {
+    late = delay.start - deadline
+    gains.push(if late > 0 { "still be {late} s late" } else { "be on time" })
+  }
+
+  lost = delay.seconds - visit.exposure.seconds()
+  if lost > 0 { gains.push("get {lost} s more") }
+  if gains.is_empty() { return none }
+
+  turns = if delay.turns == 1 { "the unwinding for" } else { "the {delay.turns} unwindings up to" }
+  "Without {turns} {last_turn}, it would start at {night.clock(delay.start)} "
+    + "and {gains.join(" and ")}."
 }
 
 fn unwound(site: Site, night: Night, visit: Visit, unwinding: Unwinding) -> Text {

@@ -34,3 +34,14 @@ test "a target that would set during the unwinding shows both causes" {
     "Blocked at 01:24:14: it's at altitude 9.8°, behind the 10.0° skyline at azimuth 291.8°.",
   ]
 }
+
+test "a delay is only explained if it made a target late, or cost it some exposure" {
+  from = State { at: midnight, pointing: hanle().mount.parked }
+  target = Target { name: "x", star: regulus, seconds: 60 }
+  delay = Delay { turns: 2, last_turn: 6, start: midnight + 9, seconds: 60 }
+  expect cost_of_delay(ten_hours, observe(hanle(), ten_hours, from, target), delay, "#7 M1") is none
+
+  late = observe(hanle(), ten_hours, from, Target { ..target, start_by: midnight })
+  expect cost_of_delay(ten_hours, late, delay, "#7 M1")
+    == "Without the 2 unwindings up to #7 M1, it would start at 00:00:09 and still be 9 s late."
+}

@@ -3,6 +3,7 @@ import cli
 import io
 import system
 import time
+import ./delays
 import ./list_file
 import ./night { Night }
 import ./report
@@ -43,7 +44,13 @@ fn check(options: Options) -> Verdict {
 
   followed = schedule.follow(site, tonight, start_of(tonight, options.start), targets)
   Verdict {
-    report: report.write(site, options.date, tonight, followed),
+    report: report.write(
+      site,
+      options.date,
+      tonight,
+      followed,
+      delays.find(site, tonight, followed),
+    ),
     is_as_planned: followed.is_as_planned(),
   }
 }

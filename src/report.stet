@@ -3,16 +3,30 @@ import printf
 import time
 import unicode
 import ./angles
+import ./delays { Delay }
 import ./findings
 import ./night { Night }
 import ./schedule { Schedule }
 import ./site { Site }
 import ./visit { Visit }
 
-pub fn write(site: Site, date: time.Date, night: Night, schedule: Schedule) -> Text {
-  var sections: List<Text> = [heading(site, date, night), timetable(night, schedule)]
+pub fn write(
+  site: Site,
+  date: time.Date,
+  night: Night,
+  schedule: Schedule,
+  delays: Map<Int, Delay>,
+) -> Text {
+  var sections: List<Text> = [heading(site, date, night), timetable(night, schedule, delays)]
   for index, visit in schedule.visits {
-    sentences = findings.describe(site, night, visit)
+    var sentences = findings.describe(site, night, visit)
+    if delays.get(index) is some(delay) {
+      last_turn = label(schedule, delay.last_turn)
+      if findings.cost_of_delay(night, visit, delay, last_turn) is some(cost) {
+        sentences.push(cost)
+      }
+    }
+
     if sentences.is_empty() { continue }
     sections.push("{label(schedule, index)}\n  {sentences.join("\n  ")}\n")
   }
@@ -39,6 +53,7 @@ table Column | title: Str | alignment: unicode.Align {
   wait       | "Wait"     | :right
   turn       | "Turn"     | :right
   start      | "Start"    | :right
+  delay      | "Delay"    | :right
   exposed    | "Exposed"  | :right
   azimuth    | "Az"       | :right
   altitude   | "Alt"      | :right
@@ -46,23 +61,24 @@ table Column | title: Str | alignment: unicode.Align {
   outcome    | "Result"   | :left
 }
 
-fn timetable(night: Night, schedule: Schedule) -> Text {
+fn timetable(night: Night, schedule: Schedule, delays: Map<Int, Delay>) -> Text {
   var rows: List<List<Text>> = [Column.all.map(column => "{column.title}")]
   for index, visit in schedule.visits {
-    rows.push(Column.all.map(column => cell(column, night, index, visit)))
+    rows.push(Column.all.map(column => cell(column, night, index, visit, delays.get(index))))
   }
 
   unicode.format_table(rows, Column.all.map(column => column.alignment))
 }
 
-fn cell(column: Column, night: Night, index: Int, visit: Visit) -> Text {
+fn cell(column: Column, night: Night, index: Int, visit: Visit, delay: Delay?) -> Text {
   match column {
-    :start | :azimuth | :altitude if visit.is_skipped() => "-"
+    :start | :delay | :azimuth | :altitude if visit.is_skipped() => "-"
     :number => "{index + 1}"
     :target => visit.target.name
     :wait => "{visit.wait_seconds}"
     :turn => "{visit.turn_seconds}"
     :start => night.clock(visit.exposure.start)
+    :delay => if delay is some(sooner) { "{visit.exposure.start - sooner.start}" } else { "0" }
     :exposed => "{visit.exposure.seconds()}"
     :azimuth => angles.text(visit.exposure.path[0].azimuth())
     :altitude => angles.text(visit.exposure.path[0].altitude)
@@ -78,7 +94,7 @@ fn outcome(visit: Visit) -> Text {
   if visit.is_interrupted() { words.push("INTERRUPTED") }
   if visit.seconds_late() > 0 { words.push("LATE") }
   if words.is_empty() { words.push("ok") }
-  if visit.unwinding is not none { words.push("unwinds") }
+  if visit.unwinds() { words.push("unwinds") }
   words.join(", ")
 }
 

@@ -36,6 +36,8 @@ pub fn Visit.is_skipped(self) -> Bool { @exposure.seconds() == 0 }
 
 pub fn Visit.is_interrupted(self) -> Bool { @exposure.stop is not none and not @is_skipped() }
 
+pub fn Visit.unwinds(self) -> Bool { @unwinding is not none and not @is_skipped() }
+
 pub fn Visit.end(self) -> State {
   if @is_skipped() { return @from }
   seconds = @exposure.seconds()
