@@ -16,6 +16,10 @@ pub data Target {
   start_by: Instant? = none,
 }
 
+fn Target.earliest_start(self, night: Night) -> Instant {
+  max(night.dusk, @not_before else night.dusk)
+}
+
 // The telescope between two targets.
 pub data State { at: Instant, pointing: Pointing }
 
@@ -60,6 +64,9 @@ pub spec fn Visit.is_sound(self, site: Site, night: Night) -> Bool {
     and @exposure.is_explained(site, night.dawn, @target.star, @target.seconds)
     and @exposure.start >= night.dusk
     and @exposure.start >= (@target.not_before else night.dusk)
+    and (@wait_seconds == 0
+      or @exposure.start == night.dusk
+      or @exposure.start == @target.not_before)
     and @adds_up()
     and (@is_skipped() or site.mount.can_move(@from.pointing, @exposure.path[0], @turn_seconds))
 }
@@ -119,7 +126,13 @@ fn attempt(site: Site, night: Night, from: State, target: Target, laps: Int) -> 
   exposure = expose(site, night.dawn, target.star, arrival.at, arrival.pointing, target.seconds)
   if exposure.seconds() == 0 { return Visit { target, from, exposure } }
 
-  turn_seconds = site.mount.seconds_to_turn(from.pointing, arrival.pointing)
+  // A mount that had to chase the target was turning the whole time.
+  turn_seconds = if arrival.at == target.earliest_start(night) {
+    site.mount.seconds_to_turn(from.pointing, arrival.pointing)
+  } else {
+    arrival.at - from.at
+  }
+
   Visit { target, from, wait_seconds: arrival.at - from.at - turn_seconds, turn_seconds, exposure }
 }
 
@@ -131,9 +144,7 @@ fn catch_up(site: Site, night: Night, from: State, target: Target, laps: Int) ->
   claim result.at > night.dawn
     or from.at + site.mount.seconds_to_turn(from.pointing, result.pointing) <= result.at
 
-  var at = max(from.at, night.dusk)
-  if target.not_before is some(allowed) { at = max(at, allowed) }
-
+  var at = max(from.at, target.earliest_start(night))
   var goal = from.pointing.toward(sky.star_direction(site.place, target.star, at))
   goal.winding += laps * full_turn
   while at <= night.dawn and site.mount.seconds_to_turn(from.pointing, goal) > at - from.at {

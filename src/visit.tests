@@ -83,3 +83,43 @@ test "a turn that can't end before dawn isn't begun" {
   expect visit.exposure.stop?.obstacle == :dawn
   expect visit.end() == from
 }
+
+test "chasing a target that's coming closer isn't counted as a wait" {
+  var site = hanle()
+  site.mount.azimuth.speed = 10
+  for degrees in 190..200 {
+    visit = observe(site, ten_hours, wound_to(degrees), target(sirius, 1))
+    expect visit.wait_seconds == 0 and not visit.is_skipped()
+  }
+}
+
+type Limit = Int where 0 <= it <= 400
+type Bearing = Int where 0 <= it < 360
+type Declination = Int where -30 <= it <= 90
+
+test "when the short way overwinds, no other way beats the one that's chosen" (
+  low: Limit,
+  high: Limit,
+  starts_high: Bool,
+  right_ascension: Bearing,
+  declination: Declination,
+) {
+  var site = hanle()
+  site.mount.azimuth.min = -low * 1000
+  site.mount.azimuth.max = high * 1000
+  from = wound_to(if starts_high { high } else { -low })
+  star = Coordinates { right_ascension: F64(right_ascension), declination: F64(declination) }
+  wanted = target(star, 600)
+
+  chosen = observe(site, ten_hours, from, wanted)
+  short = attempt(site, ten_hours, from, wanted, 0)
+  if short.overwound(site) is none {
+    expect chosen == short
+    return
+  }
+
+  for laps in -4..=4 {
+    expect attempt(site, ten_hours, from, wanted, laps).exposure.seconds()
+      <= chosen.exposure.seconds()
+  }
+}
