@@ -18,7 +18,11 @@ pub fn from_degrees(degrees: F64) -> Int {
 
 pub fn to_degrees(angle: Int) -> F64 { F64(angle) / F64(degree) }
 
-pub fn text(angle: Int) -> Text { "{to_degrees(angle).to_fixed(1)}°" }
+// To a tenth of a degree.
+pub fn text(angle: Int) -> Text {
+  digits = to_degrees(angle).to_fixed(1)
+  if digits == "-0.0" { "0.0°" } else { "{digits}°" }
+}
 
 // The shortest rotation that faces `azimuth`, for a mount that has wound `winding` from north.
 // Clockwise is positive, and is the way that exactly half a turn goes.
@@ -35,4 +39,8 @@ test "the shortest turn crosses north, from any winding" {
   expect shortest_turn(10_000, 350_000) == -20_000
   expect shortest_turn(-370_000, 10_000) == 20_000
   expect shortest_turn(270_000, 90_000) == 180_000
+}
+
+test "an angle that rounds to zero has no sign" {
+  expect [-20, -60, 270_040].map(angle => text(angle)) == ["0.0°", "-0.1°", "270.0°"]
 }
