@@ -1,6 +1,6 @@
 // Follows one star across the sky a second at a time, until its exposure is done or has to stop.
 import ./angles { Direction, full_turn, half_turn }
-import ./mount { Pointing }
+import ./mount { Axis, Pointing }
 import ./site { Site }
 import ./sky { Coordinates, Instant }
 
@@ -68,6 +68,8 @@ fn obstacle_at(
   none
 }
 
+spec fn is_within(axis: Axis, angle: Int) -> Bool { axis.min <= angle <= axis.max }
+
 pub spec fn faces(site: Site, star: Coordinates, at: Instant, pointing: Pointing) -> Bool {
   sky.star_direction(site.place, star, at) returns _
     and sky.star_direction(site.place, star, at).azimuth == pointing.winding.floor_mod(full_turn)
@@ -87,8 +89,8 @@ pub spec fn Exposure.is_safe(self, site: Site, dawn: Instant, star: Coordinates)
     @start + i <= dawn
       and clears_skyline(site, star, @start + i)
       and faces(site, star, @start + i, pointing)
-      and site.mount.azimuth.min <= pointing.winding <= site.mount.azimuth.max
-      and site.mount.altitude.min <= pointing.altitude <= site.mount.altitude.max
+      and is_within(site.mount.azimuth, pointing.winding)
+      and is_within(site.mount.altitude, pointing.altitude)
   })
     and every i in 1..@path.size {
       site.mount.can_move(@path[i - 1], @path[i], 1)
@@ -108,9 +110,9 @@ pub spec fn Exposure.is_explained(
   is_there = match stop.obstacle {
     :dawn => stop.at > dawn
     :skyline => not clears_skyline(site, star, stop.at)
-    :altitude_limit => not site.mount.altitude.allows(stop.pointing.altitude)
+    :altitude_limit => not is_within(site.mount.altitude, stop.pointing.altitude)
     :too_fast => @path.last() is some(last) and not site.mount.can_move(last, stop.pointing, 1)
-    :cable_limit => not site.mount.azimuth.allows(stop.pointing.winding)
+    :cable_limit => not is_within(site.mount.azimuth, stop.pointing.winding)
   }
 
   is_there

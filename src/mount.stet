@@ -34,6 +34,11 @@ pub spec fn Mount.can_move(self, from: Pointing, to: Pointing, seconds: Int) -> 
     and (to.altitude - from.altitude).abs() <= @altitude.speed * seconds
 }
 
+pub proof fn Mount.more_time_is_enough(self, from: Pointing, to: Pointing, enough: Int, more: Int) {
+  require @can_move(from, to, enough) and enough <= more
+  claim @can_move(from, to, more)
+}
+
 // The axes move at the same time, each at its full speed.
 pub fn Mount.seconds_to_move(self, from: Pointing, to: Pointing) -> Int {
   claim result >= 0 and @can_move(from, to, result) and not @can_move(from, to, result - 1)

@@ -43,6 +43,14 @@ pub fn Visit.is_interrupted(self) -> Bool { @exposure.stop is not none and not @
 pub fn Visit.unwinds(self) -> Bool { @unwinding is not none and not @is_skipped() }
 
 pub fn Visit.end(self) -> State {
+  // The winding that's handed on is the last sample's, with all its laps.
+  claim if @exposure.path.size < 2 {
+    result == @from
+  } else {
+    result.pointing == @exposure.path.last()
+      and result.at == @exposure.start + @exposure.path.size - 1
+  }
+
   if @is_skipped() { return @from }
   seconds = @exposure.seconds()
   State { at: @exposure.start + seconds, pointing: @exposure.path[seconds] }
@@ -127,13 +135,13 @@ fn attempt(site: Site, night: Night, from: State, target: Target, laps: Int) -> 
   if exposure.seconds() == 0 { return Visit { target, from, exposure } }
 
   // A mount that had to chase the target was turning the whole time.
-  turn_seconds = if arrival.at == target.earliest_start(night) {
-    site.mount.seconds_to_turn(from.pointing, arrival.pointing)
-  } else {
-    arrival.at - from.at
-  }
+  needed = site.mount.seconds_to_turn(from.pointing, arrival.pointing)
+  available = arrival.at - from.at
+  turn_seconds = if arrival.at == target.earliest_start(night) { needed } else { available }
 
-  Visit { target, from, wait_seconds: arrival.at - from.at - turn_seconds, turn_seconds, exposure }
+  // Without this step, the proof takes a long search.
+  proof site.mount.more_time_is_enough(from.pointing, arrival.pointing, needed, turn_seconds)
+  Visit { target, from, wait_seconds: available - turn_seconds, turn_seconds, exposure }
 }
 
 // The target moves while the mount turns. This finds the first second at which the exposure may
