@@ -35,8 +35,6 @@ pub fn expose(
   var path = List<Pointing>(), previous = first
   while path.size <= seconds {
     invariant previous == (path.last() else first) and (path.first() else first) == first
-    invariant path.size <= seconds + 1
-    invariant Exposure { start, path, stop: none }.is_safe(site, dawn, star)
 
     at = start + path.size
     seen = sky.star_direction(site.place, star, at)

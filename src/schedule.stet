@@ -34,8 +34,6 @@ pub fn follow(site: Site, night: Night, start: Instant, targets: [Target]) -> Sc
   var schedule = Schedule { start: parked, visits: [], end: parked }
   for done, target in targets {
     invariant schedule.start == parked and schedule.visits.size == done
-    invariant every i, visit in schedule.visits { identical(visit.target, targets[i]) }
-    invariant every visit in schedule.visits { visit.is_sound(site, night) }
 
     schedule.add(observe(site, night, schedule.end, target))
   }

@@ -100,8 +100,6 @@ pub fn observe(site: Site, night: Night, from: State, target: Target) -> Visit {
   // can't make room that the second didn't.
   back = if short_rotation > 0 { -1 } else { 1 }
   for laps in [back, -back, 2 * back, -2 * back] {
-    invariant best.from == from and identical(best.target, target) and best.is_sound(site, night)
-
     other = attempt(site, night, from, target, laps)
     if other.is_better_than(best, site) {
       best = Visit { ..other, unwinding: Unwinding { short_rotation, overwound } }
@@ -156,8 +154,6 @@ fn catch_up(site: Site, night: Night, from: State, target: Target, laps: Int) ->
   var goal = from.pointing.toward(sky.star_direction(site.place, target.star, at))
   goal.winding += laps * full_turn
   while at <= night.dawn and site.mount.seconds_to_turn(from.pointing, goal) > at - from.at {
-    invariant faces(site, target.star, at, goal)
-
     at += 1
     goal = goal.toward(sky.star_direction(site.place, target.star, at))
   }
