@@ -13,3 +13,15 @@
 4. The cables are never wound past their limits, and the mount never moves faster than it can.
 5. Exposures, turns and waits add up exactly to the night's elapsed time, in whole seconds.
 6. Every target is accounted for, in order. It gets its whole exposure, or I'm told what stopped it.
+
+## Other rules
+- The mount is altitude-azimuth. Its axes move together at their full speeds, with no time to accelerate, and a turn is rounded up to whole seconds. The camera takes no time to read out.
+- The mount turns the short way unless that would overwind the cables, in the turn or during the exposure. Then it takes the way that exposes for longest, and the shortest of those that tie.
+- While it waits, the mount stands still, and then turns just in time.
+- A target that's exactly on the skyline is hidden. The mount may be exactly at a limit.
+- A late target is still observed. An unwinding turn that harms no target is reported, but the list passes.
+- A delay is measured against the same night with its unwinding turns as quick as the short ones. It ends where that night would be no further ahead, or would have exposed a target for less time.
+- The elapsed time runs from the start to the end of the last exposure. The time left before dawn is shown apart from it, and parking isn't counted.
+- A clock time means the one between the Sun's noon on `--date` and the next. A `--start` before dusk waits for dusk, and one after dawn is refused, as is a date with no darkness.
+- Angles and speeds are rounded to a thousandth of a degree.
+- An unknown column or field is refused, and so is a `start_by` that's earlier than its `not_before`.
