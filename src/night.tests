@@ -42,3 +42,18 @@ test "a polar summer has no night, and a polar winter's lasts from noon to noon"
   night = january_night(pole, 0)
   expect (night.clock(night.dusk), night.clock(night.dawn)) == ("12:00:00", "11:59:59")
 }
+
+test "a night that falls between two whole minutes is found" {
+  midsummer = date("2027-06-19")
+  night = find(Place { latitude: 48.5724, longitude: 0.0 }, midsummer, 0, -18_000)
+    else panic("it's dark for 38 seconds")
+  expect (night.clock(night.dusk), night.clock(night.dawn)) == ("00:01:09", "00:01:46")
+  expect find(Place { latitude: 48.5725, longitude: 0.0 }, midsummer, 0, -18_000) is none
+}
+
+test "a dark noon just before a brief polar day isn't taken for the night" {
+  place = Place { latitude: 85.77, longitude: 0.0 }
+  night = january_night(place, 0)
+  expect sky.sun_altitude(place, night.noon) < -18_000 <= sky.sun_altitude(place, night.dusk - 1)
+  expect night.noon < night.dusk and night.dawn - night.dusk > 22 * hour
+}
