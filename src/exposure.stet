@@ -14,8 +14,13 @@ pub data Stop { obstacle: Obstacle, at: Instant, pointing: Pointing }
 pub data Exposure { start: Instant, path: List<Pointing>, stop: Stop? }
 
 pub fn Exposure.seconds(self) -> Int {
+  claim result == max(@path.size - 1, 0)
+
   if @path.is_empty() { 0 } else { @path.size - 1 }
 }
+
+// Where the mount has to point at `start`, whether or not it can.
+pub spec fn Exposure.aim(self) -> Pointing? { @path.first() else @stop?.pointing }
 
 // Exposes `star` for up to `seconds`. At `start`, the mount has reached it and is at `first`.
 pub fn expose(
@@ -30,7 +35,7 @@ pub fn expose(
   proved require faces(site, star, start, first)
   claim result.start == start and result.is_safe(site, dawn, star)
   claim result.is_explained(site, dawn, star, seconds)
-  claim if result.path.size > 0 { result.path[0] == first }
+  claim result.aim() == first
 
   var path = List<Pointing>(), previous = first
   while path.size <= seconds {
@@ -96,7 +101,8 @@ pub spec fn Exposure.is_safe(self, site: Site, dawn: Instant, star: Coordinates)
     }
 }
 
-// The exposure is whole, or else its obstacle really is there at the very next second.
+// The exposure is whole, or else its obstacle really is there at the very next second, on the lap
+// that the mount was following.
 pub spec fn Exposure.is_explained(
   self,
   site: Site,
@@ -117,4 +123,5 @@ pub spec fn Exposure.is_explained(
     and @path.size <= wanted
     and stop.at == @start + @path.size
     and faces(site, star, stop.at, stop.pointing)
+    and (stop.pointing.winding - (@path.last() else stop.pointing).winding).abs() <= half_turn
 }

@@ -39,6 +39,13 @@ pub proof fn Mount.more_time_is_enough(self, from: Pointing, to: Pointing, enoug
   claim @can_move(from, to, more)
 }
 
+// There's time to move this far and then to settle. A mount that stays put needs neither.
+pub spec fn Mount.can_turn(self, rotation: Int, climb: Int, seconds: Int) -> Bool {
+  if rotation == 0 and climb == 0 { return seconds >= 0 }
+  rotation.abs() <= @azimuth.speed * (seconds - @settle_seconds)
+    and climb.abs() <= @altitude.speed * (seconds - @settle_seconds)
+}
+
 // The axes move at the same time, each at its full speed.
 pub fn Mount.seconds_to_move(self, from: Pointing, to: Pointing) -> Int {
   claim result >= 0 and @can_move(from, to, result) and not @can_move(from, to, result - 1)
@@ -52,6 +59,12 @@ pub fn Mount.seconds_to_move(self, from: Pointing, to: Pointing) -> Int {
 // A turn is a move and then the time to settle, which a mount that stays put doesn't need.
 pub fn Mount.seconds_to_turn(self, from: Pointing, to: Pointing) -> Int {
   claim result >= 0 and @can_move(from, to, result)
+
+  // This is enough time, and no less is.
+  claim every seconds: Int {
+    @can_turn(to.winding - from.winding, to.altitude - from.altitude, seconds)
+      == (seconds >= result)
+  }
 
   if from == to { 0 } else { @seconds_to_move(from, to) + @settle_seconds }
 }

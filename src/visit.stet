@@ -36,7 +36,11 @@ pub data Visit {
 }
 
 // A target that wouldn't get even one second is skipped, at no cost in time or rotation.
-pub fn Visit.is_skipped(self) -> Bool { @exposure.seconds() == 0 }
+pub fn Visit.is_skipped(self) -> Bool {
+  claim result == (@exposure.path.size < 2)
+
+  @exposure.seconds() == 0
+}
 
 pub fn Visit.is_interrupted(self) -> Bool { @exposure.stop is not none and not @is_skipped() }
 
@@ -77,6 +81,16 @@ pub spec fn Visit.is_sound(self, site: Site, night: Night) -> Bool {
       or @exposure.start == @target.not_before)
     and @adds_up()
     and (@is_skipped() or site.mount.can_move(@from.pointing, @exposure.path[0], @turn_seconds))
+    and (@is_skipped() or @can_turn_in(site, @turn_seconds))
+}
+
+spec fn Visit.can_turn_in(self, site: Site, seconds: Int) -> Bool {
+  to = @exposure.aim() else return false
+  site.mount.can_turn(
+    to.winding - @from.pointing.winding,
+    to.altitude - @from.pointing.altitude,
+    seconds,
+  )
 }
 
 // The wait and the turn exactly fill the time before the exposure.
