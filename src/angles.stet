@@ -34,6 +34,15 @@ pub fn shortest_turn(winding: Int, azimuth: Azimuth) -> Int {
   if clockwise > half_turn { clockwise - full_turn } else { clockwise }
 }
 
+// Of all the windings that face `azimuth`, the nearest to `winding`, or the clockwise one in a tie.
+pub spec fn nearest_winding(winding: Int, azimuth: Int) -> Int {
+  opaque
+
+  claim -half_turn < result - winding <= half_turn and (result - azimuth) % full_turn == 0
+
+  azimuth + (winding + half_turn - azimuth).floor_div(full_turn) * full_turn
+}
+
 test "the shortest turn crosses north, from any winding" {
   expect shortest_turn(350_000, 10_000) == 20_000
   expect shortest_turn(10_000, 350_000) == -20_000

@@ -22,6 +22,8 @@ pub fn Pointing.azimuth(self) -> Azimuth { @winding.floor_mod(angles.full_turn) 
 
 // Where the shortest move to `target` leaves the mount.
 pub fn Pointing.toward(self, target: Direction) -> Pointing {
+  claim result.winding == angles.nearest_winding(@winding, target.azimuth)
+
   Pointing {
     winding: @winding + angles.shortest_turn(@winding, target.azimuth),
     altitude: target.altitude,

@@ -1,5 +1,6 @@
 // What the telescope does about one target: it waits if it has to, turns, and exposes.
 import ./angles { full_turn }
+import ./chase { chase_of }
 import ./exposure { Exposure, Stop, expose, faces }
 import ./mount { Pointing }
 import ./night { Night }
@@ -29,6 +30,7 @@ pub data Unwinding { short_rotation: Int, overwound: Stop }
 pub data Visit {
   target: Target,
   from: State,
+  laps: Int = 0,  // The turn is this many full turns clockwise of the short one.
   wait_seconds: Int = 0,
   turn_seconds: Int = 0,
   exposure: Exposure,
@@ -81,7 +83,20 @@ pub spec fn Visit.is_sound(self, site: Site, night: Night) -> Bool {
       or @exposure.start == @target.not_before)
     and @adds_up()
     and (@is_skipped() or site.mount.can_move(@from.pointing, @exposure.path[0], @turn_seconds))
+    and @is_prompt(site, night)
+}
+
+// The exposure starts, or is found to be blocked, as soon as the mount can have settled on the
+// target. A mount that has time to spare waits, and its turn takes no longer than it has to.
+pub spec fn Visit.is_prompt(self, site: Site, night: Night) -> Bool {
+  aim = @exposure.aim() else return false
+  chase = chase_of(site, night, @from, @target, @laps)
+  chase.ends_at(@exposure.start, night.dawn)
+    and aim.winding == chase.winding(@exposure.start)
     and (@is_skipped() or @can_turn_in(site, @turn_seconds))
+    and (@is_skipped()
+      or @exposure.start > chase.ready
+      or not @can_turn_in(site, @turn_seconds - 1))
 }
 
 spec fn Visit.can_turn_in(self, site: Site, seconds: Int) -> Bool {
@@ -140,11 +155,12 @@ fn Visit.is_better_than(self, other: Visit, site: Site) -> Bool {
 
 // The visit whose turn is `laps` full turns clockwise of the shortest.
 fn attempt(site: Site, night: Night, from: State, target: Target, laps: Int) -> Visit {
+  claim result.laps == laps
   claim result.from == from and identical(result.target, target) and result.is_sound(site, night)
 
   arrival = catch_up(site, night, from, target, laps)
   exposure = expose(site, night.dawn, target.star, arrival.at, arrival.pointing, target.seconds)
-  if exposure.seconds() == 0 { return Visit { target, from, exposure } }
+  if exposure.seconds() == 0 { return Visit { target, from, laps, exposure } }
 
   // A mount that had to chase the target was turning the whole time.
   needed = site.mount.seconds_to_turn(from.pointing, arrival.pointing)
@@ -153,21 +169,27 @@ fn attempt(site: Site, night: Night, from: State, target: Target, laps: Int) -> 
 
   // Without this step, the proof takes a long search.
   proof site.mount.more_time_is_enough(from.pointing, arrival.pointing, needed, turn_seconds)
-  Visit { target, from, wait_seconds: available - turn_seconds, turn_seconds, exposure }
+  Visit { target, from, laps, wait_seconds: available - turn_seconds, turn_seconds, exposure }
 }
 
 // The target moves while the mount turns. This finds the first second at which the exposure may
 // start and the mount can have settled on it, and gives up once that's past dawn.
 fn catch_up(site: Site, night: Night, from: State, target: Target, laps: Int) -> State {
   claim faces(site, target.star, result.at, result.pointing)
+  claim chase_of(site, night, from, target, laps).ends_at(result.at, night.dawn)
+  claim result.pointing.winding == chase_of(site, night, from, target, laps).winding(result.at)
   claim result.at >= night.dusk and result.at >= (target.not_before else night.dusk)
   claim result.at > night.dawn
     or from.at + site.mount.seconds_to_turn(from.pointing, result.pointing) <= result.at
 
+  spec chase = chase_of(site, night, from, target, laps)
   var at = max(from.at, target.earliest_start(night))
   var goal = from.pointing.toward(sky.star_direction(site.place, target.star, at))
   goal.winding += laps * full_turn
   while at <= night.dawn and site.mount.seconds_to_turn(from.pointing, goal) > at - from.at {
+    invariant goal.winding == chase.winding(at) and faces(site, target.star, at, goal)
+    invariant chase.goes_on_until(at, night.dawn)
+
     at += 1
     goal = goal.toward(sky.star_direction(site.place, target.star, at))
   }
