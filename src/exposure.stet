@@ -71,7 +71,7 @@ fn obstacle_at(
   none
 }
 
-spec fn is_within(axis: Axis, angle: Int) -> Bool { axis.min <= angle <= axis.max }
+pub spec fn is_within(axis: Axis, angle: Int) -> Bool { axis.min <= angle <= axis.max }
 
 pub spec fn faces(site: Site, star: Coordinates, at: Instant, pointing: Pointing) -> Bool {
   sky.star_direction(site.place, star, at) returns _

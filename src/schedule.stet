@@ -29,6 +29,7 @@ pub fn follow(site: Site, night: Night, start: Instant, targets: [Target]) -> Sc
   claim result.visits.size == targets.size
   claim every i, visit in result.visits { identical(visit.target, targets[i]) }
   claim every visit in result.visits { visit.is_sound(site, night) }
+  claim every visit in result.visits { visit.goes_best_way(site, night) }
 
   parked = State { at: start, pointing: site.mount.parked }
   var schedule = Schedule { start: parked, visits: [], end: parked }

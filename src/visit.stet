@@ -1,7 +1,7 @@
 // What the telescope does about one target: it waits if it has to, turns, and exposes.
 import ./angles { full_turn }
 import ./chase { chase_of }
-import ./exposure { Exposure, Stop, expose, faces }
+import ./exposure { Exposure, Stop, expose, faces, is_within }
 import ./mount { Pointing }
 import ./night { Night }
 import ./site { Site }
@@ -116,9 +116,52 @@ pub spec fn Visit.adds_up(self) -> Bool {
     and @from.at + @wait_seconds + @turn_seconds == @exposure.start
 }
 
+// The mount goes the short way unless that overwinds, and then the best way within two laps of it.
+pub spec fn Visit.goes_best_way(self, site: Site, night: Night) -> Bool {
+  if not (attempt(site, night, @from, @target, 0) returns _) { return false }
+  short = attempt(site, night, @from, @target, 0)
+  if not short.overwinds(site) { return @laps == 0 and @unwinding is none }
+
+  @reports_avoiding(short) and -2 <= @laps <= 2 and every laps in -2..=2 {
+    attempt(site, night, @from, @target, laps) returns _
+      and @is_no_worse_than(attempt(site, night, @from, @target, laps), site, short.turn_needed())
+  }
+}
+
+// An unwinding is reported just when the mount leaves the short way, with what that would have met.
+spec fn Visit.reports_avoiding(self, short: Visit) -> Bool {
+  unwinding = @unwinding else return @laps == 0
+  @laps != 0
+    and unwinding.short_rotation == short.turn_needed()
+    and unwinding.overwound == short.exposure.stop
+}
+
+// The rotation that faces the target, even if it's then skipped.
+spec fn Visit.turn_needed(self) -> Int {
+  (@exposure.aim() else @from.pointing).winding - @from.pointing.winding
+}
+
+spec fn Visit.overwinds(self, site: Site) -> Bool {
+  @exposure.stop is some(stop) and not is_within(site.mount.azimuth, stop.pointing.winding)
+}
+
+// The longest exposure wins, and then the shortest turn. The cables are only blamed for blocking a
+// target if every way would overwind them.
+spec fn Visit.is_no_worse_than(self, other: Visit, site: Site, short_rotation: Int) -> Bool {
+  gain = max(@exposure.path.size, 1) - max(other.exposure.path.size, 1)
+  if gain != 0 { return gain > 0 }
+  if @exposure.path.size < 2 and @overwinds(site) != other.overwinds(site) {
+    return other.overwinds(site)
+  }
+
+  if @laps.abs() != other.laps.abs() { return @laps.abs() < other.laps.abs() }
+  (short_rotation + @laps * full_turn).abs() <= (short_rotation + other.laps * full_turn).abs()
+}
+
 // Turns the short way, unless that would overwind the cables and another way exposes for longer.
 pub fn observe(site: Site, night: Night, from: State, target: Target) -> Visit {
   claim result.from == from and identical(result.target, target) and result.is_sound(site, night)
+  claim result.goes_best_way(site, night)
 
   var best = attempt(site, night, from, target, 0)
   overwound = best.overwound(site) else return best
@@ -128,11 +171,29 @@ pub fn observe(site: Site, night: Night, from: State, target: Target) -> Visit {
   // These are in order of length. A star circles at most about once in a night, so a third lap
   // can't make room that the second didn't.
   back = if short_rotation > 0 { -1 } else { 1 }
-  for laps in [back, -back, 2 * back, -2 * back] {
+  ways = [back, -back, 2 * back, -2 * back]
+  spec short = best
+  prove short_rotation == short.turn_needed() and short.overwinds(site)
+  for tried, laps in ways {
+    invariant best.from == from and identical(best.target, target) and best.is_sound(site, night)
+    invariant best.reports_avoiding(short) and best.is_no_worse_than(short, site, short_rotation)
+    invariant best.laps == 0 or any i in 0..tried { ways[i] == best.laps }
+    invariant every i in 0..tried {
+      attempt(site, night, from, target, ways[i]) returns _
+        and best.is_no_worse_than(attempt(site, night, from, target, ways[i]), site, short_rotation)
+    }
+
     other = attempt(site, night, from, target, laps)
+    prove other.is_better_than(best, site) == not best.is_no_worse_than(other, site, short_rotation)
     if other.is_better_than(best, site) {
       best = Visit { ..other, unwinding: Unwinding { short_rotation, overwound } }
     }
+  }
+
+  prove every laps in -2..=2 {
+    laps == 0 or any i in 0..4 { ways[i] == laps }
+  } by {
+    cases laps
   }
 
   best
@@ -155,7 +216,7 @@ fn Visit.is_better_than(self, other: Visit, site: Site) -> Bool {
 
 // The visit whose turn is `laps` full turns clockwise of the shortest.
 fn attempt(site: Site, night: Night, from: State, target: Target, laps: Int) -> Visit {
-  claim result.laps == laps
+  claim result.laps == laps and result.unwinding is none
   claim result.from == from and identical(result.target, target) and result.is_sound(site, night)
 
   arrival = catch_up(site, night, from, target, laps)
