@@ -1,4 +1,5 @@
 // Works through an observing list in order.
+import ./exposure { is_within }
 import ./night { Night }
 import ./site { Site }
 import ./sky { Instant }
@@ -31,15 +32,24 @@ pub fn follow(site: Site, night: Night, start: Instant, targets: [Target]) -> Sc
   claim every visit in result.visits { visit.is_sound(site, night) }
   claim every visit in result.visits { visit.goes_best_way(site, night) }
 
+  // A turn begins within the mount's limits, as well as ending there, so it stays within them.
+  claim every visit in result.visits { is_within_limits(site, visit.from) }
+
   parked = State { at: start, pointing: site.mount.parked }
   var schedule = Schedule { start: parked, visits: [], end: parked }
   for done, target in targets {
     invariant schedule.start == parked and schedule.visits.size == done
+    invariant is_within_limits(site, schedule.end)
 
     schedule.add(observe(site, night, schedule.end, target))
   }
 
   schedule
+}
+
+spec fn is_within_limits(site: Site, state: State) -> Bool {
+  is_within(site.mount.azimuth, state.pointing.winding)
+    and is_within(site.mount.altitude, state.pointing.altitude)
 }
 
 fn Schedule.add(edit self, take visit: Visit) {
@@ -53,6 +63,8 @@ fn Schedule.add(edit self, take visit: Visit) {
 pub fn Schedule.totals(self) -> Totals {
   claim result.exposing + result.turning + result.waiting == result.elapsed
   claim result.elapsed == @end.at - @start.at
+  claim result.turning == @visits.sum(visit => visit.turn_seconds)
+  claim result.waiting == @visits.sum(visit => visit.wait_seconds)
 
   Totals {
     exposing: @visits.sum(visit => visit.exposure.seconds()),
@@ -65,4 +77,13 @@ pub fn Schedule.totals(self) -> Totals {
 // Every target gets its whole exposure, and none is late.
 pub fn Schedule.is_as_planned(self) -> Bool {
   @visits.all(visit => visit.exposure.stop is none and visit.seconds_late() == 0)
+}
+
+// A list passes if, and only if, each target is exposed for all that it asked and starts on time.
+pub proof fn passes_when_all_is_well(site: Site, night: Night, schedule: Schedule) {
+  require every visit in schedule.visits { visit.is_sound(site, night) }
+  claim schedule.is_as_planned() == every visit in schedule.visits {
+    visit.exposure.path.size == visit.target.seconds + 1
+      and visit.exposure.start <= (visit.target.start_by else visit.exposure.start)
+  }
 }

@@ -68,6 +68,13 @@ pub fn Visit.rotation(self) -> Int {
 }
 
 pub fn Visit.seconds_late(self) -> Int {
+  claim result
+    == if @target.start_by is some(latest) and @exposure.path.size >= 2 {
+      max(@exposure.start - latest, 0)
+    } else {
+      0
+    }
+
   deadline = @target.start_by else return 0
   if @is_skipped() or @exposure.start <= deadline { 0 } else { @exposure.start - deadline }
 }
