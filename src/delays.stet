@@ -3,11 +3,12 @@
 // From each such turn, the list is followed a second time, as if the turn had been as quick as the
 // short one. The two nights are compared until something, such as a wait, closes the gap.
 import ./angles
+import ./exposure { clears_skyline }
 import ./night { Night }
 import ./schedule { Schedule }
 import ./site { Site }
 import ./sky { Instant }
-import ./visit { State, Visit, observe }
+import ./visit { State, Target, Visit, observe }
 
 // `turns` unwinding turns have added to the delay, and the last was to the visit at `last_turn`.
 // Without them, the exposure would begin at `start` and last for `seconds`.
@@ -15,9 +16,21 @@ pub data Delay { turns: Int, last_turn: Int, start: Instant, seconds: Int }
 
 // The delay of each visit that has one, by its index.
 pub fn find(site: Site, night: Night, schedule: Schedule) -> Map<Int, Delay> {
+  proved require every visit in schedule.visits {
+    visit.end().at <= night.dawn or visit.is_skipped()
+  }
+
+  claim every index, delay in result { delay.is_fair(site, night, schedule.visits, index) }
+
   uncabled = without_cable_limits(site)
   var delays = Map<Int, Delay>(), ahead = schedule.start, turns = 0, last_turn = 0
   for index, visit in schedule.visits {
+    invariant every earlier, delay in delays {
+      delay.is_fair(site, night, schedule.visits, earlier)
+    }
+
+    invariant turns == 0 or blames_unwindings(schedule.visits[..index], turns, last_turn)
+
     if turns == 0 { ahead = visit.from }
     if visit.unwinds() {
       turns += 1
@@ -32,7 +45,9 @@ pub fn find(site: Site, night: Night, schedule: Schedule) -> Map<Int, Delay> {
       observe(site, night, ahead, visit.target)
     }
 
+    prove blames_unwindings(schedule.visits[..index + 1], turns, last_turn)
     if is_better(sooner, visit) {
+      prove can_expose(site, night, visit.target, sooner.exposure.start, sooner.exposure.seconds())
       start = sooner.exposure.start
       delays[index] = Delay { turns, last_turn, start, seconds: sooner.exposure.seconds() }
     }
@@ -46,6 +61,33 @@ pub fn find(site: Site, night: Night, schedule: Schedule) -> Map<Int, Delay> {
   }
 
   delays
+}
+
+// A delay is only blamed on turns that did unwind, and what it says was lost could have been had:
+// an exposure that's longer, or as long and sooner.
+pub spec fn Delay.is_fair(self, site: Site, night: Night, visits: [Visit], index: Int) -> Bool {
+  actual = visits.get(index) else return false
+  gain = @seconds - max(actual.exposure.path.size - 1, 0)
+  blames_unwindings(visits[..index + 1], @turns, @last_turn)
+    and can_expose(site, night, actual.target, @start, @seconds)
+    and (gain > 0 or (gain == 0 and @start < actual.exposure.start))
+}
+
+spec fn blames_unwindings(so_far: [Visit], turns: Int, last_turn: Int) -> Bool {
+  1 <= turns <= so_far.count(visit => has_unwound(visit))
+    and 0 <= last_turn < so_far.size
+    and every i in last_turn..so_far.size { has_unwound(so_far[i]) == (i == last_turn) }
+}
+
+spec fn has_unwound(visit: Visit) -> Bool {
+  visit.unwinding is not none and visit.exposure.path.size >= 2
+}
+
+spec fn can_expose(site: Site, night: Night, target: Target, start: Instant, seconds: Int) -> Bool {
+  1 <= seconds <= target.seconds
+    and max(night.dusk, target.not_before else night.dusk) <= start
+    and start + seconds <= night.dawn
+    and every at in start..=start + seconds { clears_skyline(site, target.star, at) }
 }
 
 fn is_better(sooner: Visit, actual: Visit) -> Bool {
