@@ -52,9 +52,12 @@ pub fn find(site: Site, night: Night, schedule: Schedule) -> Map<Int, Delay> {
       delays[index] = Delay { turns, last_turn, start, seconds: sooner.exposure.seconds() }
     }
 
+    // The quick turn unwinds the cables as the real one did. At other times the two mounts may be
+    // far apart, if one has skipped a target, and each keeps its own winding.
+    ahead = if visit.unwinds() { on_same_lap(sooner.end(), visit.end()) } else { sooner.end() }
+
     // Time that's gained by losing an exposure, say of a target that hadn't risen yet, isn't time
     // that the unwinding took.
-    ahead = on_same_lap(sooner.end(), visit.end())
     if ahead.at >= visit.end().at or sooner.exposure.seconds() < visit.exposure.seconds() {
       turns = 0
     }

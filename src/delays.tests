@@ -1,4 +1,6 @@
+import random
 import ./fixtures { dubhe, hamal, hanle, midnight, regulus, sirius, ten_hours }
+import ./mount
 import ./schedule { follow }
 import ./sky { Coordinates }
 import ./visit { Target }
@@ -65,4 +67,96 @@ test "a delay that gives a target time to rise isn't blamed for what follows" {
   actual = after_unwinding([target(dubhe, until_rise), target(arcturus, 3600), target(dubhe)])
   expect actual.is_as_planned()
   expect delays_in(actual).keys() == [2, 3]
+}
+
+test "every target that a delay pushes past dawn is blamed on it, however far around the sky" {
+  var site = hanle()
+  site.mount.azimuth.min = -200_000
+  site.mount.azimuth.max = 200_000
+  site.mount.parked = mount.Pointing { winding: 195_000, altitude: 40_000 }
+  southwest = Coordinates { right_ascension: 155.0, declination: -15.0 }
+  northwest = Coordinates { right_ascension: 120.0, declination: 40.0 }
+  northeast = Coordinates { right_ascension: 230.0, declination: 58.0 }
+  targets = [southwest, northwest, northeast, northeast].map(star => target(star, 30))
+
+  actual = follow(site, ten_hours, ten_hours.dawn - 400, targets)
+  expect actual.visits[0].unwinds() and actual.visits[1..].all(visit => visit.is_skipped())
+  expect find(site, ten_hours, actual).values().map(delay => delay.seconds) == [30, 30, 30, 30]
+}
+
+// Short exposures all over the sky, with a few that wait, in the last two hours of the night.
+fn random_night(site: Site, edit rng: random.Rng) -> Schedule {
+  start = ten_hours.dawn - 7200
+  var targets = List<Target>()
+  for i in 0..40 {
+    star = Coordinates {
+      right_ascension: 60.0 + 200.0 * rng.float(),
+      declination: -30.0 + 115.0 * rng.float(),
+    }
+
+    not_before: Instant? = if rng.chance(0.1) { start + 200 * i + rng.below(600) } else { none }
+    targets.push(Target { ..target(star, rng.between(1, 200)), not_before })
+  }
+
+  follow(site, ten_hours, start, targets)
+}
+
+// Parks a mount that has no cables where the real one stood before the visit at `first`, and gives
+// it the rest of the list.
+fn without_cables_from(first: Int, take site: Site, actual: Schedule) -> Schedule {
+  from = actual.visits[first].from
+  site.mount.azimuth.min = -1_000_000_000
+  site.mount.azimuth.max = 1_000_000_000
+  site.mount.parked = from.pointing
+  follow(site, ten_hours, from.at, actual.visits[first..].map(visit => visit.target))
+}
+
+// Compares the visits from the unwinding at `first` with a mount that never unwinds, for as long as
+// that one is ahead. Returns the index after those, or none if it's no guide to the rest, because
+// it has gone where the cables would have stopped it even after the real mount's unwindings.
+fn expect_delays_from(first: Int, site: Site, actual: Schedule, delays: Map<Int, Delay>) -> Int? {
+  var turns = 0, last_turn = first, laps = 0
+  for offset, free in without_cables_from(first, site, actual).visits {
+    index = first + offset
+    real = actual.visits[index]
+    if real.unwinds() {
+      turns += 1
+      last_turn = index
+      apart = real.end().pointing.winding - free.end().pointing.winding
+      laps = (apart + 180_000).floor_div(360_000)
+    }
+
+    windings = free.exposure.path.map(pointing => pointing.winding + laps * 360_000)
+    if not windings.all(winding => site.mount.azimuth.allows(winding)) { return none }
+
+    (start, seconds) = (free.exposure.start, free.exposure.seconds())
+    if seconds > 0 and (seconds, -start) > (real.exposure.seconds(), -real.exposure.start) {
+      expect delays.get(index) == Delay { turns, last_turn, start, seconds }
+    } else {
+      expect not delays.has(index)
+    }
+
+    if free.end().at >= real.end().at or seconds < real.exposure.seconds() { return index + 1 }
+  }
+
+  actual.visits.size
+}
+
+test "each delay in a random night is what a mount with no cables gains" (seed: u64) {
+  var rng = random.new(seed), site = hanle()
+  site.mount.azimuth.min = -rng.between(150_000, 300_000)
+  site.mount.azimuth.max = rng.between(150_000, 300_000)
+  site.mount.azimuth.speed = rng.between(1000, 4000)
+  actual = random_night(site, edit rng)
+  delays = find(site, ten_hours, actual)
+
+  var index = 0
+  while index < actual.visits.size {
+    if actual.visits[index].unwinds() {
+      index = expect_delays_from(index, site, actual, delays) else return
+    } else {
+      expect not delays.has(index)
+      index += 1
+    }
+  }
 }
