@@ -1,116 +1,198 @@
 #!/usr/bin/env python3
-"""Runs the built program on random sites and lists, and audits the timetables that it prints.
+"""Runs the built program on random sites and lists, and audits the reports that it prints.
 
-The sky is worked out here in another way than the program's: from the Earth's rotation angle and
-the drift of its pole. So angles are compared with a little slack, and times exactly.
+The sky comes from second_sky.py, so angles are compared with a little slack, and times exactly.
+Times are in seconds since the midnight before the night, on the site's clock.
 """
 import json
 import os
 import random
 import re
 import subprocess
+from bisect import bisect
+from collections import Counter, namedtuple
 from datetime import datetime, timedelta
-from math import asin, atan2, cos, degrees, radians, sin, tau
+from math import cos, radians
 
-SLACK = 0.01  # degrees between the two ways of finding a star
+import second_sky
+
+SLACK = 0.001  # degrees between the two ways of finding a star, including the program's rounding
+SUN_SLACK = 0.005  # the same for the Sun
 PRINTED = 0.05  # degrees lost when an angle is printed
-LATITUDE, LONGITUDE, UTC_OFFSET = 32.7794, 78.9642, 19800
+DAY = 86400
+
+Axis = namedtuple("Axis", "min max speed parked")
+Target = namedtuple("Target", "star seconds")
+Row = namedtuple("Row", "number name wait turn start delay exposed azimuth altitude cable outcome")
+
+seen = Counter()  # How often each kind of case came up.
 
 
-def direction(star, days):
-    """The azimuth and altitude of a J2000 (ra, dec), `days` after J2000."""
-    ra, dec = map(radians, star)
-    x, y, z = cos(dec) * cos(ra), cos(dec) * sin(ra), sin(dec)
-    drift = radians(2004.19 / 3600) * days / 36525
-    x, z = x * cos(drift) - z * sin(drift), x * sin(drift) + z * cos(drift)
-    spin = tau * (0.7790572732640 + 1.00273781191135448 * days) + radians(LONGITUDE)
-    out, east = x * cos(spin) + y * sin(spin), y * cos(spin) - x * sin(spin)
-    tilt = radians(LATITUDE)
-    north, up = z * cos(tilt) - out * sin(tilt), z * sin(tilt) + out * cos(tilt)
-    return degrees(atan2(east, north)) % 360, degrees(asin(up))
+def clock(at):
+    return f"{at // 3600 % 24:02}:{at // 60 % 60:02}:{at % 60:02}"
 
 
 def short_way(angle):
     return (angle + 180) % 360 - 180
 
 
-def seconds(clock):
-    """Seconds since the midnight before the night."""
-    h, m, s = map(int, clock.split(":"))
-    return (h + 24 * (h < 12)) * 3600 + m * 60 + s
+def azimuth_slack(altitude):
+    """The lines of azimuth crowd together near the zenith."""
+    return SLACK / cos(radians(altitude))
 
 
-def run(date, limit, speed, heights, targets):
-    site = {
-        "name": "Audit", "latitude": LATITUDE, "longitude": LONGITUDE, "utc_offset": "+05:30",
-        "mount": {
-            "azimuth": {"min": -limit, "max": limit, "speed": speed, "parked": 0},
-            "altitude": {"min": 0, "max": 90, "speed": 1, "parked": 45},
-        },
-        "skyline": [[10 * i, height] for i, height in enumerate(heights)],
-    }
+class Site:
+    """A random observatory on a random date. A third of them are at Hanle."""
+
+    def __init__(self, rng):
+        self.date = datetime(2000, 1, 1) + timedelta(rng.randrange(36500))
+        self.latitude, self.longitude, self.utc_offset = rng.choice([
+            (32.7794, 78.9642, 19800),
+            (rng.uniform(-60, 60), rng.randint(-720, 720) / 4, 900 * rng.randint(-48, 56)),
+            (rng.uniform(-90, 90), rng.randint(-720, 720) / 4, 0),
+        ])
+        self.dark_below = rng.choice([-18, -18, -12, -0.833])
+        limit = rng.choice([150, 190, 270, 400])
+        self.azimuth = Axis(-limit, limit, rng.choice([0.5, 1, 3]), 0)
+        self.altitude = Axis(0, 90, 1, 45)
+        bearings = rng.sample(range(360), rng.choice([1, 2, 5, 36, 36]))
+        self.survey = [(azimuth, rng.randint(2, 30)) for azimuth in bearings]
+
+        self.ridge = sorted((a + lap, height) for a, height in self.survey for lap in (-360, 0, 360))
+        self.noon = (DAY // 2 - int(self.longitude * 240) + self.utc_offset) % DAY
+        self.epoch = (self.date - datetime(2000, 1, 1, 12)).total_seconds() - self.utc_offset
+
+    def as_json(self):
+        return {
+            "name": "Audit", "latitude": self.latitude, "longitude": self.longitude,
+            "utc_offset": self.zone(), "dark_below": self.dark_below, "skyline": self.survey,
+            "mount": {"azimuth": self.azimuth._asdict(), "altitude": self.altitude._asdict()},
+        }
+
+    def zone(self):
+        return "+-"[self.utc_offset < 0] + clock(abs(self.utc_offset))[:5]
+
+    def time(self, shown):
+        h, m, s = map(int, shown.split(":"))
+        return self.noon + (h * 3600 + m * 60 + s - self.noon) % DAY
+
+    def look(self, star, at):
+        return second_sky.direction(self.latitude, self.longitude, star, (self.epoch + at) / DAY)
+
+    def darkness(self, at):
+        """How far the Sun is below `dark_below`."""
+        return self.dark_below - self.look(second_sky.sun((self.epoch + at) / DAY), at)[1]
+
+    def clearance(self, azimuth, altitude):
+        """How far a direction is above the ridge, and the slack in that."""
+        i = bisect(self.ridge, (azimuth, 90))
+        (left, low), (right, high) = self.ridge[i - 1], self.ridge[i]
+        slope = (high - low) / (right - left)
+        return altitude - low - slope * (azimuth - left), SLACK + abs(slope) * azimuth_slack(altitude)
+
+
+def draw_targets(rng, site, count):
+    side = 1 if site.latitude > 0 else -1
+    return [
+        Target((rng.randrange(360), side * rng.randint(-40, 89)), rng.randint(1, 2400))
+        for _ in range(count)
+    ]
+
+
+def run(site, targets):
     with open("site.json", "w") as file:
-        json.dump(site, file)
+        json.dump(site.as_json(), file)
     with open("list.csv", "w") as file:
         file.write("name,ra,dec,exposure\n")
         file.writelines(f"star,{ra},{dec},{wanted}\n" for (ra, dec), wanted in targets)
-    command = [os.environ["PROGRAM"], "site.json", "list.csv", "--date", f"{date:%Y-%m-%d}"]
+    command = [os.environ["PROGRAM"], "site.json", "list.csv", "--date", f"{site.date:%Y-%m-%d}"]
     return subprocess.run(command, capture_output=True, encoding="utf-8")
+
+
+def audit_night(site, result):
+    """Checks dusk and dawn against the Sun, and returns them, or None if there's no night."""
+    minutes = range(site.noon, site.noon + DAY, 60)
+    if result.returncode == 2:
+        assert "it doesn't get dark" in result.stderr, result.stderr
+        assert all(site.darkness(at) < SUN_SLACK for at in minutes)
+        seen["no night"] += 1
+        return None
+
+    *shown, zone = re.search(r"Dark from (\S+) to (\S+) \(UTC(\S+)\)", result.stdout).groups()
+    dusk, dawn = map(site.time, shown)
+    assert zone == site.zone()
+    assert all(site.darkness(at) > -SUN_SLACK for at in [*range(dusk, dawn, 60), dawn])
+    assert dusk == site.noon or site.darkness(dusk - 1) < SUN_SLACK
+    assert dawn == site.noon + DAY - 1 or site.darkness(dawn + 1) < SUN_SLACK
+    assert dusk - 60 <= max(minutes, key=site.darkness) <= dawn + 60
+    return dusk, dawn
+
+
+def audit_safety(site, dawn, target, row, finding, now, winding):
+    """Follows an exposure from `now` second by second, and returns the winding at its end."""
+    azimuth, altitude = site.look(target.star, now)
+    assert abs(short_way(azimuth - float(row.azimuth))) < PRINTED + azimuth_slack(altitude)
+    assert abs(altitude - float(row.altitude)) < PRINTED + SLACK
+    rotation = short_way(azimuth - winding)
+    if unwinding := re.search(r"Unwinds (\S+)°", finding):
+        rotation += 360 * round((float(unwinding[1]) - rotation) / 360)
+    assert abs(rotation) < site.azimuth.speed * int(row.turn) + 0.01
+    winding += rotation
+
+    for at in range(now, now + int(row.exposed) + 1):
+        azimuth, altitude = site.look(target.star, at)
+        winding += short_way(azimuth - winding)
+        clearance, slack = site.clearance(azimuth, altitude)
+        assert clearance > -slack and at <= dawn
+        assert site.azimuth.min - azimuth_slack(altitude) < winding
+        assert winding < site.azimuth.max + azimuth_slack(altitude)
+    assert abs(winding - float(row.cable)) < PRINTED + azimuth_slack(altitude)
+    return winding
 
 
 def audit(seed, count):
     rng = random.Random(seed)
-    date = datetime(2027, 1, 1) + timedelta(rng.randrange(3650))
-    limit, speed = rng.choice([150, 190, 270, 400]), rng.choice([0.5, 1, 3])
-    heights = [rng.randint(2, 30) for _ in range(36)]
-    targets = [((rng.randrange(360), rng.randint(-40, 89)), rng.randint(1, 2400)) for _ in range(count)]
-    result = run(date, limit, speed, heights, targets)
-    epoch = (date - datetime(2000, 1, 1, 12)).total_seconds() - UTC_OFFSET
+    site = Site(rng)
+    targets = draw_targets(rng, site, count)
+    result = run(site, targets)
+    night = audit_night(site, result)
+    if not night:
+        return
+    dusk, dawn = night
 
-    def look(star, at):
-        """The star's azimuth, altitude and height above the ridge."""
-        azimuth, altitude = direction(star, (epoch + at) / 86400)
-        i, part = divmod(azimuth / 10, 1)
-        ridge = heights[int(i)] * (1 - part) + heights[int(i + 1) % 36] * part
-        return azimuth, altitude, altitude - ridge
-
-    heading, table, *findings, summary = result.stdout.split("\n\n")
+    _, table, *findings, summary = result.stdout.split("\n\n")
     findings = {text.split()[0]: text for text in findings}
-    dusk, dawn = map(seconds, re.search(r"from (\S+) to (\S+)", heading).groups())
-    rows = [line.replace("°", "").split(None, 10) for line in table.splitlines()[1:]]
+    rows = [Row(*line.replace("°", "").split(None, 10)) for line in table.splitlines()[1:]]
     assert len(rows) == count
+    seen["rows"] += count
 
-    now, winding = dusk, 0
-    for (star, wanted), row in zip(targets, rows):
-        number, _, wait, turn, start, _, exposed, _, altitude, cable, outcome = row
-        finding = findings.get(f"#{number}", "")
-        assert (int(exposed) == wanted) == outcome.startswith("ok"), row
-        assert (int(exposed) < wanted) == ("Blocked" in finding or "Interrupted" in finding), row
-        if hidden := re.search(r"(Blocked|Interrupted) at (.{8}).*skyline", finding):
-            assert look(star, seconds(hidden[2]) + (hidden[1] == "Interrupted"))[2] < SLACK, row
-        now += int(wait) + int(turn)
-        if outcome == "BLOCKED":
-            continue
-
-        assert now == seconds(start), row
-        assert abs(look(star, now)[1] - float(altitude)) < PRINTED + SLACK, row
-        rotation = short_way(look(star, now)[0] - winding)
-        if unwinding := re.search(r"Unwinds (\S+)°", finding):
-            rotation += 360 * round((float(unwinding[1]) - rotation) / 360)
-        assert abs(rotation) < speed * int(turn) + SLACK, row
-        winding += rotation
-
-        for now in range(now, now + int(exposed) + 1):
-            azimuth, _, clearance = look(star, now)
-            winding += short_way(azimuth - winding)
-            assert clearance > -SLACK and abs(winding) < limit + SLACK and now <= dawn, row
-        assert abs(winding - float(cable)) < PRINTED + SLACK, row
+    now, winding = dusk, site.azimuth.parked
+    for target, row in zip(targets, rows):
+        finding = findings.get(f"#{row.number}", "")
+        try:
+            exposed = int(row.exposed)
+            assert (exposed == target.seconds) == row.outcome.startswith("ok")
+            assert (exposed < target.seconds) == ("Blocked" in finding or "Interrupted" in finding)
+            if hidden := re.search(r"(Blocked|Interrupted) at (.{8}).*skyline", finding):
+                at = site.time(hidden[2]) + (hidden[1] == "Interrupted")
+                clearance, slack = site.clearance(*site.look(target.star, at))
+                assert clearance < slack
+            now += int(row.wait) + int(row.turn)
+            if row.outcome != "BLOCKED":
+                assert now == site.time(row.start)
+                winding = audit_safety(site, dawn, target, row, finding, now, winding)
+                now += exposed
+        except AssertionError:
+            print(f"seed {seed}: {target}\n{row}\n{finding}")
+            raise
 
     waits, turns, exposures = (sum(int(row[column]) for row in rows) for column in (2, 3, 6))
     assert f"{exposures} s exposing + {turns} s turning + {waits} s waiting = {now - dusk} s" in summary
-    assert result.returncode == any(not row[-1].startswith("ok") for row in rows)
+    assert result.returncode == any(not row.outcome.startswith("ok") for row in rows)
 
 
-for seed in range(30):
-    audit(seed, 80)
-audit(30, 100_000)  # A whole catalog, sent as one list.
+if __name__ == "__main__":
+    for seed in range(60):
+        audit(seed, 80)
+    audit(60, 100_000)  # A whole catalog, sent as one list.
+    assert seen["rows"] > 100_000 and seen["no night"], seen
