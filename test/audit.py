@@ -2,6 +2,8 @@
 """Runs the built program on random sites and lists, and audits the reports that it prints.
 
 The sky comes from second_sky.py, so angles are compared with a little slack, and times exactly.
+Where a time depends on an angle, the visit is worked out twice, leaning each way by that slack, and
+the program's answer has to lie between the two. They nearly always agree to within a second.
 Times are in seconds since the midnight before the night, on the site's clock.
 """
 import json
@@ -9,10 +11,13 @@ import os
 import random
 import re
 import subprocess
+import tempfile
 from bisect import bisect
 from collections import Counter, namedtuple
 from datetime import datetime, timedelta
-from math import cos, radians
+from functools import lru_cache
+from math import ceil, cos, radians
+from multiprocessing import Pool
 
 import second_sky
 
@@ -22,8 +27,17 @@ PRINTED = 0.05  # degrees lost when an angle is printed
 DAY = 86400
 
 Axis = namedtuple("Axis", "min max speed parked")
-Target = namedtuple("Target", "star seconds")
+Night = namedtuple("Night", "dusk dawn")
+Target = namedtuple("Target", "star seconds not_before start_by")
+State = namedtuple("State", "at winding altitude")
+Visit = namedtuple("Visit", "laps start seconds obstacle winding")
+Stop = namedtuple("Stop", "obstacle at")
 Row = namedtuple("Row", "number name wait turn start delay exposed azimuth altitude cable outcome")
+
+CAUSES = {
+    "dawn": "dawn", "skyline": "skyline", "altitude": "mount's limit", "speed": "moves faster",
+    "cables": "wind the cables",
+}
 
 seen = Counter()  # How often each kind of case came up.
 
@@ -34,6 +48,14 @@ def clock(at):
 
 def short_way(angle):
     return (angle + 180) % 360 - 180
+
+
+def is_between(value, bounds):
+    return min(bounds) <= value <= max(bounds)
+
+
+def is_within(axis, angle, slack):
+    return axis.min - slack <= angle <= axis.max + slack
 
 
 def azimuth_slack(altitude):
@@ -52,9 +74,11 @@ class Site:
             (rng.uniform(-90, 90), rng.randint(-720, 720) / 4, 0),
         ])
         self.dark_below = rng.choice([-18, -18, -12, -0.833])
-        limit = rng.choice([150, 190, 270, 400])
-        self.azimuth = Axis(-limit, limit, rng.choice([0.5, 1, 3]), 0)
-        self.altitude = Axis(0, 90, 1, 45)
+        low, high = -rng.choice([150, 190, 270, 400]), rng.choice([150, 190, 270, 400])
+        self.azimuth = Axis(low, high, rng.choice([0.1, 0.5, 1, 1, 3]), rng.randint(low, high))
+        low, high = rng.choice([0, 0, 25]), rng.choice([70, 85, 90, 90])
+        self.altitude = Axis(low, high, rng.choice([0.2, 1, 2]), rng.randint(low, high))
+        self.settle = rng.choice([0, 5, 30])
         bearings = rng.sample(range(360), rng.choice([1, 2, 5, 36, 36]))
         self.survey = [(azimuth, rng.randint(2, 30)) for azimuth in bearings]
 
@@ -66,7 +90,10 @@ class Site:
         return {
             "name": "Audit", "latitude": self.latitude, "longitude": self.longitude,
             "utc_offset": self.zone(), "dark_below": self.dark_below, "skyline": self.survey,
-            "mount": {"azimuth": self.azimuth._asdict(), "altitude": self.altitude._asdict()},
+            "mount": {
+                "azimuth": self.azimuth._asdict(), "altitude": self.altitude._asdict(),
+                "settle_seconds": self.settle,
+            },
         }
 
     def zone(self):
@@ -76,6 +103,7 @@ class Site:
         h, m, s = map(int, shown.split(":"))
         return self.noon + (h * 3600 + m * 60 + s - self.noon) % DAY
 
+    @lru_cache(maxsize=20_000)
     def look(self, star, at):
         return second_sky.direction(self.latitude, self.longitude, star, (self.epoch + at) / DAY)
 
@@ -83,6 +111,7 @@ class Site:
         """How far the Sun is below `dark_below`."""
         return self.dark_below - self.look(second_sky.sun((self.epoch + at) / DAY), at)[1]
 
+    @lru_cache(maxsize=20_000)
     def clearance(self, azimuth, altitude):
         """How far a direction is above the ridge, and the slack in that."""
         i = bisect(self.ridge, (azimuth, 90))
@@ -91,22 +120,107 @@ class Site:
         return altitude - low - slope * (azimuth - left), SLACK + abs(slope) * azimuth_slack(altitude)
 
 
-def draw_targets(rng, site, count):
+def draw_targets(rng, site, start, count):
     side = 1 if site.latitude > 0 else -1
-    return [
-        Target((rng.randrange(360), side * rng.randint(-40, 89)), rng.randint(1, 2400))
-        for _ in range(count)
-    ]
+    longest = rng.choice([200, 600, 2400])
+    targets = []
+    for i in range(count):
+        due = start + i * (longest // 4 + 50)  # This is roughly when the mount gets there.
+        star = rng.randrange(360), side * rng.randint(-40, 89)
+        if rng.random() < 0.1:  # This one swings around fast, as it passes near the zenith.
+            overhead = second_sky.rotation(site.longitude, (site.epoch + due) / DAY)
+            star = round(overhead + rng.uniform(0, 5)) % 360, round(site.latitude)
+        if targets and rng.random() < 0.05:
+            star = targets[-1].star
+        times = sorted(site.time(clock(due + rng.randint(-900, 900))) for _ in range(2))
+        not_before = times[0] if rng.random() < 0.15 else None
+        start_by = times[1] if rng.random() < 0.4 else None
+        targets.append(Target(star, rng.randint(1, longest), not_before, start_by))
+    return targets
 
 
-def run(site, targets):
+def run(site, targets, start=None):
     with open("site.json", "w") as file:
         json.dump(site.as_json(), file)
     with open("list.csv", "w") as file:
-        file.write("name,ra,dec,exposure\n")
-        file.writelines(f"star,{ra},{dec},{wanted}\n" for (ra, dec), wanted in targets)
+        file.write("name,ra,dec,exposure,not_before,start_by\n")
+        for (ra, dec), seconds, *times in targets:
+            shown = ",".join("" if at is None else clock(at) for at in times)
+            file.write(f"star,{ra},{dec},{seconds},{shown}\n")
     command = [os.environ["PROGRAM"], "site.json", "list.csv", "--date", f"{site.date:%Y-%m-%d}"]
+    if start is not None:
+        command += ["--start", clock(start)]
     return subprocess.run(command, capture_output=True, encoding="utf-8")
+
+
+# In the model below, `lean` is 1 to give the telescope the benefit of the slack, or -1 to deny it.
+
+
+def turn_time(site, state, winding, altitude, lean):
+    rotation, climb = abs(winding - state.winding), abs(altitude - state.altitude)
+    if rotation + climb < 1e-9:
+        return 0
+    rotation -= lean * (azimuth_slack(altitude) + azimuth_slack(state.altitude))
+    climb -= lean * 2 * SLACK
+    moving = max(rotation / site.azimuth.speed, climb / site.altitude.speed)
+    return moving + site.settle if moving > 0 else 0
+
+
+def ready_time(night, state, target):
+    return max(state.at, night.dusk, target.not_before or night.dusk)
+
+
+def attempt(site, night, state, target, laps, lean, cables):
+    """The visit that goes `laps` beyond the short way, and whether it ends past the cable limit."""
+    at, start = ready_time(night, state, target), None
+    winding = state.winding + 360 * laps + lean * 2 * SLACK  # Half a turn could go either way.
+    while True:
+        azimuth, altitude = site.look(target.star, at)
+        step = short_way(azimuth - winding)
+        winding += step
+        if start is None:
+            if at <= night.dawn and turn_time(site, state, winding, altitude, lean) > at - state.at:
+                at += 1
+                continue
+            start, step = at, 0
+
+        room = lean * azimuth_slack(altitude)
+        clearance, slack = site.clearance(azimuth, altitude)
+        overwinds = not is_within(cables, winding, room)
+        obstacle = (
+            "dawn" if at > night.dawn
+            else "skyline" if clearance <= -lean * slack
+            else "altitude" if not is_within(site.altitude, altitude, lean * SLACK)
+            else "speed" if abs(step) * (1 - 2 * radians(room)) > site.azimuth.speed + lean * SLACK
+            else "cables" if overwinds
+            else None
+        )
+        if obstacle or at == start + target.seconds:
+            seconds = max(at - start - 1, 0) if obstacle else target.seconds
+            return Visit(laps, start, seconds, obstacle, winding), overwinds
+        at += 1
+
+
+def expected_visits(site, night, state, target, cables):
+    """What the notes say that the telescope does, leaning each way."""
+    visits = []
+    for lean in (1, -1):
+        ways = [attempt(site, night, state, target, 0, lean, cables)]
+        short, overwinds = ways[0]
+        if overwinds:
+            back = -1 if short.winding > state.winding else 1
+            for laps in (back, -back, 2 * back, -2 * back):
+                ways.append(attempt(site, night, state, target, laps, lean, cables))
+        visits.append(max(ways, key=lambda way: (way[0].seconds, not way[0].seconds and not way[1]))[0])
+    return visits
+
+
+def is_expected(start, seconds, expected):
+    """A whole exposure is as long whenever it starts, and one that's stopped ends as soon."""
+    return is_between(start, [visit.start for visit in expected]) and (
+        is_between(seconds, [visit.seconds for visit in expected])
+        or is_between(start + seconds, [visit.start + visit.seconds for visit in expected])
+    )
 
 
 def audit_night(site, result):
@@ -125,74 +239,147 @@ def audit_night(site, result):
     assert dusk == site.noon or site.darkness(dusk - 1) < SUN_SLACK
     assert dawn == site.noon + DAY - 1 or site.darkness(dawn + 1) < SUN_SLACK
     assert dusk - 60 <= max(minutes, key=site.darkness) <= dawn + 60
-    return dusk, dawn
+    return Night(dusk, dawn)
 
 
-def audit_safety(site, dawn, target, row, finding, now, winding):
-    """Follows an exposure from `now` second by second, and returns the winding at its end."""
-    azimuth, altitude = site.look(target.star, now)
-    assert abs(short_way(azimuth - float(row.azimuth))) < PRINTED + azimuth_slack(altitude)
-    assert abs(altitude - float(row.altitude)) < PRINTED + SLACK
-    rotation = short_way(azimuth - winding)
-    if unwinding := re.search(r"Unwinds (\S+)°", finding):
-        rotation += 360 * round((float(unwinding[1]) - rotation) / 360)
-    assert abs(rotation) < site.azimuth.speed * int(row.turn) + 0.01
-    winding += rotation
+def audit_safety(site, night, state, target, row, finding):
+    """Follows an exposure second by second, and returns the state at its end."""
+    start = site.time(row.start)
+    assert start == state.at + int(row.wait) + int(row.turn) >= (target.not_before or start)
 
-    for at in range(now, now + int(row.exposed) + 1):
+    # The Cable column says which lap the exposure ends on, so this works backward from there.
+    winding, states = float(row.cable), []
+    for at in reversed(range(start, start + int(row.exposed) + 1)):
         azimuth, altitude = site.look(target.star, at)
         winding += short_way(azimuth - winding)
+        states.append(State(at, winding, altitude))
         clearance, slack = site.clearance(azimuth, altitude)
-        assert clearance > -slack and at <= dawn
-        assert site.azimuth.min - azimuth_slack(altitude) < winding
-        assert winding < site.azimuth.max + azimuth_slack(altitude)
-    assert abs(winding - float(row.cable)) < PRINTED + azimuth_slack(altitude)
-    return winding
+        assert clearance > -slack and night.dusk <= at <= night.dawn
+        assert is_within(site.altitude, altitude, SLACK)
+        assert is_within(site.azimuth, winding, azimuth_slack(altitude))
+
+    end = states[0]
+    assert abs(end.winding - float(row.cable)) < PRINTED + azimuth_slack(end.altitude)
+    assert abs(short_way(azimuth - float(row.azimuth))) < PRINTED + azimuth_slack(altitude)
+    assert abs(altitude - float(row.altitude)) < PRINTED + SLACK
+    if unwinding := re.search(r"Unwinds (\S+)° in (\d+) s", finding):
+        slack = PRINTED + azimuth_slack(altitude) + azimuth_slack(state.altitude)
+        assert abs(winding - state.winding - float(unwinding[1])) < slack and unwinding[2] == row.turn
+
+    # A turn has time to settle, and is no longer than that unless the mount was still chasing.
+    needed = [ceil(turn_time(site, state, winding, altitude, lean)) for lean in (1, -1)]
+    if start > ready_time(night, state, target):
+        assert int(row.turn) >= needed[0] and row.wait == "0"
+    else:
+        assert is_between(int(row.turn), needed)
+    return end
+
+
+def audit_visit(site, night, state, target, row, finding):
+    """Checks that what's said of a target is safe and true, and returns the next state."""
+    exposed, stop = int(row.exposed), read_stop(site, finding)
+    assert (exposed == target.seconds) == (not stop)
+    if stop and stop.obstacle == "skyline":
+        clearance, slack = site.clearance(*site.look(target.star, stop.at + (exposed > 0)))
+        assert clearance < slack
+
+    if not exposed:
+        assert (row.outcome, row.wait, row.turn) == ("BLOCKED", "0", "0") and "Blocked" in finding
+        assert abs(state.winding - float(row.cable)) < PRINTED + azimuth_slack(state.altitude)
+        return state
+
+    end = audit_safety(site, night, state, target, row, finding)
+    if stop:
+        assert f"Interrupted at {clock(end.at)}, after {exposed} of {target.seconds} s" in finding
+
+    late = site.time(row.start) - target.start_by if target.start_by is not None else 0
+    problems = ["INTERRUPTED"] * bool(stop) + ["LATE"] * (late > 0)
+    assert row.outcome == ", ".join((problems or ["ok"]) + ["unwinds"] * ("Unwinds" in finding))
+    assert ("Late" in finding) == (late > 0)
+    assert late <= 0 or f"Late: it starts {late} s after {clock(target.start_by)}." in finding
+    seen.update(row.outcome.split(", ") + ["wait"] * (row.wait != "0"))
+    return end
+
+
+def audit_choice(site, night, state, target, row, finding):
+    """Checks that the target gets all that it could, and as soon as it could."""
+    expected = expected_visits(site, night, state, target, site.azimuth)
+    stop = read_stop(site, finding)
+    obstacle = stop and stop.obstacle
+    assert obstacle in [visit.obstacle for visit in expected], expected
+    assert ("the short turn" in finding) in [visit.laps != 0 for visit in expected], expected
+    seen[obstacle] += 1
+
+    if row.outcome != "BLOCKED":
+        assert is_expected(site.time(row.start), int(row.exposed), expected), expected
+        assert any(abs(float(row.cable) - visit.winding) < 180 for visit in expected), expected
+    elif obstacle != "dawn":  # The obstacle may be at the second sample, and not the first.
+        assert is_expected(stop.at, 0, expected) or is_expected(stop.at - 1, 0, expected), expected
+    else:
+        assert min(visit.seconds for visit in expected) == 0, expected
+
+
+def read_stop(site, finding):
+    if found := re.search(r"(?:Blocked|Interrupted)(?: at (.{8}))?[:,](.*)", finding):
+        [obstacle] = [name for name, words in CAUSES.items() if words in found[2]]
+        return Stop(obstacle, found[1] and site.time(found[1]))
 
 
 def audit(seed, count):
     rng = random.Random(seed)
     site = Site(rng)
-    targets = draw_targets(rng, site, count)
-    result = run(site, targets)
-    night = audit_night(site, result)
+    night = audit_night(site, run(site, []))
     if not night:
         return
-    dusk, dawn = night
 
+    asked = rng.choice([None, rng.randint(site.noon, night.dawn), rng.randint(*night)])
+    start = night.dusk if asked is None else asked
+    targets = draw_targets(rng, site, max(start, night.dusk), count)
+    result = run(site, targets, asked)
+    assert audit_night(site, result) == night
     _, table, *findings, summary = result.stdout.split("\n\n")
     findings = {text.split()[0]: text for text in findings}
     rows = [Row(*line.replace("°", "").split(None, 10)) for line in table.splitlines()[1:]]
     assert len(rows) == count
     seen["rows"] += count
 
-    now, winding = dusk, site.azimuth.parked
+    state = State(start, site.azimuth.parked, site.altitude.parked)
     for target, row in zip(targets, rows):
         finding = findings.get(f"#{row.number}", "")
         try:
-            exposed = int(row.exposed)
-            assert (exposed == target.seconds) == row.outcome.startswith("ok")
-            assert (exposed < target.seconds) == ("Blocked" in finding or "Interrupted" in finding)
-            if hidden := re.search(r"(Blocked|Interrupted) at (.{8}).*skyline", finding):
-                at = site.time(hidden[2]) + (hidden[1] == "Interrupted")
-                clearance, slack = site.clearance(*site.look(target.star, at))
-                assert clearance < slack
-            now += int(row.wait) + int(row.turn)
-            if row.outcome != "BLOCKED":
-                assert now == site.time(row.start)
-                winding = audit_safety(site, dawn, target, row, finding, now, winding)
-                now += exposed
+            if int(row.number) <= 2000:  # The model is too slow for the rest of a catalog.
+                audit_choice(site, night, state, target, row, finding)
+            state = audit_visit(site, night, state, target, row, finding)
         except AssertionError:
-            print(f"seed {seed}: {target}\n{row}\n{finding}")
+            print(f"seed {seed}: {state}\n{target}\n{row}\n{finding}")
             raise
 
     waits, turns, exposures = (sum(int(row[column]) for row in rows) for column in (2, 3, 6))
-    assert f"{exposures} s exposing + {turns} s turning + {waits} s waiting = {now - dusk} s" in summary
-    assert result.returncode == any(not row.outcome.startswith("ok") for row in rows)
+    whole, interrupted, blocked, late = (
+        sum(bool(re.search(word, row.outcome)) for row in rows)
+        for word in ("^ok|^LATE", "INTERRUPTED", "BLOCKED", "LATE")
+    )
+    assert summary.splitlines() == [
+        f"From {clock(start)} to {clock(state.at)}, with {night.dawn - state.at} s left before dawn",
+        f"{exposures} s exposing + {turns} s turning + {waits} s waiting = {state.at - start} s elapsed",
+        f"{whole} complete, {interrupted} interrupted, {blocked} blocked; {late} late",
+    ]
+    assert result.returncode == (whole < count or late > 0)
+
+
+def audit_apart(seed, count):
+    """Audits a night in a folder of its own, and returns the cases that came up."""
+    os.chdir(tempfile.mkdtemp(dir="."))
+    audit(seed, count)
+    return seen
 
 
 if __name__ == "__main__":
-    for seed in range(60):
-        audit(seed, 80)
-    audit(60, 100_000)  # A whole catalog, sent as one list.
-    assert seen["rows"] > 100_000 and seen["no night"], seen
+    catalog = (60, 100_000)  # This is sent as one list.
+    with Pool(4, maxtasksperchild=1) as pool:
+        seen = sum(pool.starmap(audit_apart, [catalog] + [(seed, 80) for seed in range(60)], 1), Counter())
+
+    # An audit that no longer reached one of these would pass without checking it.
+    assert seen["rows"] > 100_000
+    for case in [*CAUSES, "no night", "wait", "LATE", "INTERRUPTED", "unwinds"]:
+        assert seen[case], f"no case of {case} came up"

@@ -7,6 +7,11 @@ are since J2000.
 from math import atan2, cos, degrees, hypot, radians, sin, sqrt, tau
 
 
+def rotation(longitude, days):
+    """How far the Earth has turned, which is about the right ascension that's overhead."""
+    return 360 * (0.7790572732640 + 1.00273781191135448 * days) + longitude
+
+
 def direction(latitude, longitude, star, days):
     """The azimuth and altitude of a J2000 (ra, dec)."""
     ra, dec = map(radians, star)
@@ -16,7 +21,7 @@ def direction(latitude, longitude, star, days):
     sideways = radians(-22.4073 * t * t / 3600)
     x, z = x * cos(drift) - z * sin(drift), x * sin(drift) + z * cos(drift)
     y, z = y - z * sideways, z + y * sideways
-    spin = tau * (0.7790572732640 + 1.00273781191135448 * days) + radians(longitude)
+    spin = radians(rotation(longitude, days))
     out, east = x * cos(spin) + y * sin(spin), y * cos(spin) - x * sin(spin)
     tilt = radians(latitude)
     north, up = z * cos(tilt) - out * sin(tilt), z * sin(tilt) + out * cos(tilt)
