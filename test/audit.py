@@ -16,7 +16,7 @@ from bisect import bisect
 from collections import Counter, namedtuple
 from datetime import datetime, timedelta
 from functools import lru_cache
-from math import ceil, cos, radians
+from math import ceil, cos, inf, radians
 from multiprocessing import Pool
 
 import second_sky
@@ -31,6 +31,7 @@ Night = namedtuple("Night", "dusk dawn")
 Target = namedtuple("Target", "star seconds not_before start_by")
 State = namedtuple("State", "at winding altitude")
 Visit = namedtuple("Visit", "laps start seconds obstacle winding")
+Lead = namedtuple("Lead", "state turns last_turn")
 Stop = namedtuple("Stop", "obstacle at")
 Row = namedtuple("Row", "number name wait turn start delay exposed azimuth altitude cable outcome")
 
@@ -38,6 +39,7 @@ CAUSES = {
     "dawn": "dawn", "skyline": "skyline", "altitude": "mount's limit", "speed": "moves faster",
     "cables": "wind the cables",
 }
+COSTS = ["be on time", "still be", "s more", "unwindings up to"]
 
 seen = Counter()  # How often each kind of case came up.
 
@@ -319,6 +321,61 @@ def audit_choice(site, night, state, target, row, finding):
         assert min(visit.seconds for visit in expected) == 0, expected
 
 
+def audit_delay(site, night, lead, end, target, row, finding):
+    """Checks the Delay column and what's said of it, against a night that unwinds at no cost.
+
+    `lead` has that night's state and the unwindings that put it ahead, or is None if it isn't ahead.
+    Returns its lead over the real night's `end` after this target.
+    """
+    exposed, is_blocked, unwinds = int(row.exposed), row.outcome == "BLOCKED", "Unwinds" in finding
+    cost = re.search(r"Without .* start at (.{8}) and .*?(?:get (\d+) s more)?\.$", finding)
+    assert (row.delay == "-") == is_blocked
+    is_delayed = cost or row.delay not in ("-", "0")
+    if not lead:
+        assert not is_delayed
+        return None
+
+    if unwinds:  # The short turn, on a mount that has no cables, for no longer than the real one.
+        no_cables = site.azimuth._replace(min=-inf, max=inf)
+        expected = expected_visits(site, Night(night.dusk, end.at), lead.state, target, no_cables)
+    else:
+        expected = expected_visits(site, night, lead.state, target, site.azimuth)
+
+    real_start = inf if is_blocked else site.time(row.start)
+
+    def is_gain(start, seconds):
+        return seconds > 0 and (seconds, -start) > (exposed, -real_start)
+
+    if not is_delayed:
+        assert not all(is_gain(visit.start, visit.seconds) for visit in expected), expected
+        seen["delay ends"] += not is_blocked
+        return lead if is_blocked else None
+
+    start = site.time(cost[1]) if is_blocked else real_start - int(row.delay)
+    lost = int(cost[2]) if cost and cost[2] else 0
+    assert is_gain(start, exposed + lost) and is_expected(start, exposed + lost, expected), expected
+
+    gains = []
+    if "LATE" in row.outcome:
+        late = start - target.start_by
+        gains.append(f"still be {late} s late" if late > 0 else "be on time")
+    if lost:
+        gains.append(f"get {lost} s more")
+    turns = "the unwinding for" if lead.turns == 1 else f"the {lead.turns} unwindings up to"
+    assert (cost and cost[0]) == (
+        f"Without {turns} #{lead.last_turn} star, it would start at {clock(start)} "
+        f"and {' and '.join(gains)}."
+        if gains else None
+    )
+    seen.update(words for words in COSTS if words in finding)
+
+    at = start + exposed + lost
+    azimuth, altitude = site.look(target.star, at)
+    near = end.winding if unwinds else max(expected, key=lambda visit: visit.seconds).winding
+    state = State(at, near + short_way(azimuth - near), altitude)
+    return lead._replace(state=state) if at < end.at else None
+
+
 def read_stop(site, finding):
     if found := re.search(r"(?:Blocked|Interrupted)(?: at (.{8}))?[:,](.*)", finding):
         [obstacle] = [name for name, words in CAUSES.items() if words in found[2]]
@@ -343,15 +400,20 @@ def audit(seed, count):
     assert len(rows) == count
     seen["rows"] += count
 
-    state = State(start, site.azimuth.parked, site.altitude.parked)
+    state, lead = State(start, site.azimuth.parked, site.altitude.parked), None
     for target, row in zip(targets, rows):
         finding = findings.get(f"#{row.number}", "")
         try:
+            end = audit_visit(site, night, state, target, row, finding)
             if int(row.number) <= 2000:  # The model is too slow for the rest of a catalog.
                 audit_choice(site, night, state, target, row, finding)
-            state = audit_visit(site, night, state, target, row, finding)
+                if "Unwinds" in finding:
+                    ahead, turns, _ = lead or Lead(state, 0, None)
+                    lead = Lead(ahead, turns + 1, row.number)
+                lead = audit_delay(site, night, lead, end, target, row, finding)
+            state = end
         except AssertionError:
-            print(f"seed {seed}: {state}\n{target}\n{row}\n{finding}")
+            print(f"seed {seed}: {state}\n{lead}\n{target}\n{row}\n{finding}")
             raise
 
     waits, turns, exposures = (sum(int(row[column]) for row in rows) for column in (2, 3, 6))
@@ -381,5 +443,5 @@ if __name__ == "__main__":
 
     # An audit that no longer reached one of these would pass without checking it.
     assert seen["rows"] > 100_000
-    for case in [*CAUSES, "no night", "wait", "LATE", "INTERRUPTED", "unwinds"]:
+    for case in [*CAUSES, *COSTS, "no night", "wait", "LATE", "INTERRUPTED", "unwinds", "delay ends"]:
         assert seen[case], f"no case of {case} came up"
