@@ -69,6 +69,19 @@ test "a delay that gives a target time to rise isn't blamed for what follows" {
   expect delays_in(actual).keys() == [2, 3]
 }
 
+test "exposure that the cable limit would have cut anyway isn't blamed on the unwinding" {
+  var site = hanle()
+  site.mount.azimuth.max = 380_000
+  site.mount.parked = mount.Pointing { winding: 370_000, altitude: 40_000 }
+  site.mount.azimuth.min = 20_000
+
+  actual = follow(site, ten_hours, midnight, [target(dubhe, 4 * 3600)])
+  cut = actual.visits[0]
+  expect cut.unwinds() and cut.exposure.stop?.obstacle == :cable_limit
+  delay = find(site, ten_hours, actual)[0]
+  expect delay.start < cut.exposure.start and delay.start + delay.seconds == cut.end().at
+}
+
 test "every target that a delay pushes past dawn is blamed on it, however far around the sky" {
   var site = hanle()
   site.mount.azimuth.min = -200_000

@@ -24,6 +24,12 @@ test "each of the mount's limits is named" {
   expect findings(stiff, each(sirius, hamal))[0].ends_with("would wind the cables past 190.0°.")
 }
 
+test "a lower limit is named when that's the one that's passed" {
+  var site = hanle()
+  site.mount.altitude.min = 45_000
+  expect findings(site, sirius)[0].ends_with("past the mount's limit of 45.0°.")
+}
+
 test "a target that's reached at dawn is blocked" {
   expect findings(hanle(), regulus, ten_hours.dawn) == ["Blocked: dawn comes before it can start."]
 }
@@ -44,4 +50,12 @@ test "a delay is only explained if it made a target late, or cost it some exposu
   late = observe(hanle(), ten_hours, from, Target { ..target, start_by: midnight })
   expect cost_of_delay(ten_hours, late, delay, "#7 M1")
     == "Without the 2 unwindings up to #7 M1, it would start at 00:00:09 and still be 9 s late."
+}
+
+test "without its delay, a target that would start exactly at start_by is on time" {
+  from = State { at: midnight, pointing: hanle().mount.parked }
+  target = Target { name: "x", star: regulus, seconds: 60, start_by: midnight + 9 }
+  delay = Delay { turns: 1, last_turn: 6, start: midnight + 9, seconds: 60 }
+  expect cost_of_delay(ten_hours, observe(hanle(), ten_hours, from, target), delay, "#7 M1")
+    == "Without the unwinding for #7 M1, it would start at 00:00:09 and be on time."
 }

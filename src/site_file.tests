@@ -29,6 +29,12 @@ test "a skyline may give north as both 0 and 360, if they agree" {
   expect complaint("[330, 14]", "[360, 14]") == "skyline: has two heights at azimuth 0"
 }
 
+test "an empty skyline is refused, and isn't taken for a clear horizon" {
+  (_, points) = example.cut_text(`"skyline": `)
+  expect complaint(points else panic("the example has a skyline"), "[] }")
+    == "skyline: needs at least one point"
+}
+
 test "a mistake is refused, with its place in the file" {
   expect complaint("32.7794", "132") == "latitude: must be from -90 to 90"
   expect complaint("+05:30", "IST") == "utc_offset: must be like +05:30"
