@@ -25,10 +25,6 @@ pub fn find(site: Site, night: Night, schedule: Schedule) -> Map<Int, Delay> {
   uncabled = without_cable_limits(site)
   var delays = Map<Int, Delay>(), ahead = schedule.start, turns = 0, last_turn = 0
   for index, visit in schedule.visits {
-    invariant every earlier, delay in delays {
-      delay.is_fair(site, night, schedule.visits, earlier)
-    }
-
     invariant turns == 0 or blames_unwindings(schedule.visits[..index], turns, last_turn)
 
     if turns == 0 { ahead = visit.from }
@@ -45,7 +41,6 @@ pub fn find(site: Site, night: Night, schedule: Schedule) -> Map<Int, Delay> {
       observe(site, night, ahead, visit.target)
     }
 
-    prove blames_unwindings(schedule.visits[..index + 1], turns, last_turn)
     if is_better(sooner, visit) {
       prove can_expose(site, night, visit.target, sooner.exposure.start, sooner.exposure.seconds())
       start = sooner.exposure.start

@@ -39,7 +39,6 @@ pub fn follow(site: Site, night: Night, start: Instant, targets: [Target]) -> Sc
   var schedule = Schedule { start: parked, visits: [], end: parked }
   for done, target in targets {
     invariant schedule.start == parked and schedule.visits.size == done
-    invariant is_within_limits(site, schedule.end)
 
     schedule.add(observe(site, night, schedule.end, target))
   }

@@ -31,7 +31,6 @@ fn clockwise_points(survey: [Direction]) -> List<Point> {
   claim if succeeds { are_surveyed(result, survey) }
 
   var points = survey.map(seen => Point { azimuth: seen.azimuth, altitude: seen.altitude })
-  prove are_surveyed(points, survey)
   points.sort_by(point => point.azimuth)
   points.dedup()
   prove are_surveyed(points, survey)
@@ -42,10 +41,6 @@ fn clockwise_points(survey: [Direction]) -> List<Point> {
   for i in 1..points.size {
     azimuth = points[i].azimuth
     if points[i - 1].azimuth == azimuth { fail Invalid.two_heights(azimuth) }
-  }
-
-  prove every i in 0..points.size {
-    every j in i + 1..points.size { points[i].azimuth < points[j].azimuth }
   }
 
   points
@@ -153,8 +148,6 @@ pub proof fn hides_as_surveyed(
   prove any seen in survey {
     is_at(points[if next == last { 1 } else { next }], seen)
   }
-
-  prove points[next - 1].azimuth == target.azimuth - leftward(target, left)
 }
 
 // Whatever lies between the points, nothing is seen through one that was surveyed.

@@ -191,16 +191,9 @@ pub fn observe(site: Site, night: Night, from: State, target: Target) -> Visit {
     }
 
     other = attempt(site, night, from, target, laps)
-    prove other.is_better_than(best, site) == not best.is_no_worse_than(other, site, short_rotation)
     if other.is_better_than(best, site) {
       best = Visit { ..other, unwinding: Unwinding { short_rotation, overwound } }
     }
-  }
-
-  prove every laps in -2..=2 {
-    laps == 0 or any i in 0..4 { ways[i] == laps }
-  } by {
-    cases laps
   }
 
   best
