@@ -3,6 +3,7 @@
 ## Open questions
 - **What does the telescope do with a target that it can't see?** The spec doesn't say. Here it keeps to the list's order, skips that target without turning or losing time, and never waits for it to rise or comes back to it. An exposure that meets an obstacle stops there, and isn't resumed. A telescope that behaved otherwise would reach the later targets at other times.
 - **Does the mount look ahead before it turns?** Here it does. It unwinds before an exposure that would otherwise reach the cable limit partway through.
+- **When does the mount decide which way is the short one?** Here it goes by where the target stands at the first second at which the exposure would be allowed to start, and then follows it. So a target that moves on during a slow turn, as it does near the zenith, can make the short turn more than 180°. A mount that chose by where the target will be would get there sooner.
 - **How often is an exposure sampled?** Here at every whole second, including its first and its last.
 - **What makes a target late?** Here it's starting after the `start_by` time in its row. A target with no such time is never late, but the time that unwinding cost it is still shown.
 
@@ -15,13 +16,14 @@
 6. Every target is accounted for, in order. It gets its whole exposure, or I'm told what stopped it.
 
 ## Other rules
-- The mount is altitude-azimuth. Its axes move together at their full speeds, with no time to accelerate, and a turn is rounded up to whole seconds. The camera takes no time to read out.
-- The mount turns the short way unless that would overwind the cables, in the turn or during the exposure. Then it takes the way that exposes for longest, and the shortest of those that tie.
+- The mount is altitude-azimuth. Its axes move together at their full speeds, with no time to accelerate, and a turn is rounded up to whole seconds. A mount that needn't move needn't settle. The camera takes no time to read out.
+- The mount turns the short way unless that would overwind the cables, in the turn or during the exposure. Then, of the ways within two laps of that one, it takes the one that exposes for longest. In a tie it takes the fewest laps, and then the shorter turn.
 - While it waits, the mount stands still, and then turns just in time.
 - A target that's exactly on the skyline is hidden. The mount may be exactly at a limit.
 - A late target is still observed. An unwinding turn that harms no target is reported, but the list passes.
-- A delay is measured against the same night with its unwinding turns as quick as the short ones. It ends where that night would be no further ahead, or would have exposed a target for less time.
+- A delay is measured against the same night with its unwinding turns as quick as the short ones. It ends where that night would be no further ahead, or would have exposed a target for less time. An unwinding that only that night would need takes its full time.
 - The elapsed time runs from the start to the end of the last exposure. The time left before dawn is shown apart from it, and parking isn't counted.
 - A clock time means the one between the Sun's noon on `--date` and the next. A `--start` before dusk waits for dusk, and one after dawn is refused, as is a date with no darkness.
+- Near a pole it can be dark twice between two noons. The night is the stretch that has the darkest minute.
 - Angles and speeds are rounded to a thousandth of a degree.
 - An unknown column or field is refused, and so is a `start_by` that's earlier than its `not_before`.

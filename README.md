@@ -54,15 +54,23 @@ This is a JSON file like [examples/hanle.json](examples/hanle.json), whose mount
 | `skyline` | `[azimuth, altitude]` points in any order, joined by straight lines all the way around |
 
 ## What's proved, and what's tested
-Every second of an exposure is sampled, including its first and last. Given the positions that the program calculates, these are proved for every site and list:
-- At each sample the target is above the skyline, and the time is from dusk to dawn. The Sun is below `dark_below` for all of that time.
-- At each sample the mount faces the target from within its cable and altitude limits. Neither turning nor tracking needs more than its speed.
-- The winding never jumps or resets, and each target starts from the time and winding at which the one before it ended.
-- Exposures, turns and waits add up exactly to the elapsed time. The only waits are for dusk and `not_before`.
-- Every target is accounted for, in order. It gets its whole exposure, or the obstacle that's named really is there at the second where it stops.
+Every second of an exposure is sampled, including its first and last. The proofs begin with the site and the list as they were read, and with the positions that the program calculates for the stars and the Sun. They end before the report is printed. They cover every run that finishes, and don't show that a run does.
+
+These are proved for every site and list:
+- **The night.** The Sun is below `dark_below` from dusk to dawn, and the night couldn't begin a second sooner or end a second later within the 24 hours from noon. There's said to be no night only if every second of those is light.
+- **The skyline.** A target counts as hidden exactly when it isn't above the straight line between the nearest surveyed points on its two sides, across north too. A survey is turned down only if it's empty or has two heights at one azimuth.
+- **Exposures.** At each sample the target is above the skyline, the time is from dusk to dawn, and the mount faces the target from within its cable and altitude limits. Tracking never needs more than the mount's speed.
+- **Turns.** Each one begins and ends within the limits, and has time to move and to settle. An exposure starts at the first second at which it's allowed to and the mount can have settled. The only waits are for dusk and `not_before`, and a turn after a wait is no longer than it needs to be.
+- **The way to turn.** The mount goes the short way unless that would overwind. Then none of the ways within two laps of it would expose for longer, and the cables are said to block a target only if all of those would overwind.
+- **Winding and time.** The winding never jumps or resets, and each target starts from the time and winding at which the one before it ended. Exposures, turns and waits add up exactly to the elapsed time.
+- **Each target** is accounted for, in order. It gets its whole exposure, or the obstacle that's named really is there at the second where it stops, on the lap that the mount was following. It's late by just as long as it starts after `start_by`. The list passes exactly when every exposure is whole and on time.
+- **Delays.** The turn that a delay names is the latest one that really unwound. The exposure that the target would have had is longer, or as long and sooner, and is in the dark, above the skyline and no earlier than `not_before`.
 
 These are only tested:
-- The positions of the stars and the Sun, against the worked examples in Meeus's *Astronomical Algorithms*. The stars are also checked against a second model, in test/audit.py. Positions should be good to about 0.02° in this century, apart from refraction and proper motion, which are left out.
-- That an exposure starts as soon as it can, and that the mount picks the best way to turn.
-- Which targets are late, and what an unwinding turn cost them.
-- Reading the two files, printing the report, and the exit code.
+- The positions of the stars and the Sun, and the time of the Sun's noon. The tests use the worked examples in Meeus's *Astronomical Algorithms*, and a second model of the sky in test/second_sky.py. Positions should be good to about 0.02° in this century, apart from refraction and proper motion, which are left out.
+- That every delay is found, how long it is, how many unwindings it counts, and that the mount could have made the sooner exposure. Random nights are compared with a mount that has no cables.
+- Reading the two files and `--start`, printing the report, and the exit code.
+
+test/audit.py runs the built program at random sites, and checks its reports against its own model of the sky and the telescope. That includes dusk and dawn, each turn, start and stop, lateness, and the Delay column.
+
+These are checked at run time, where a failure stops the program with a panic: that no number overflows, and that each angle is finite.
