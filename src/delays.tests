@@ -2,7 +2,7 @@ import random
 import ./fixtures { dubhe, hamal, hanle, midnight, regulus, sirius, ten_hours }
 import ./mount
 import ./schedule { follow }
-import ./sky { Coordinates }
+import ./sky { Coordinates, Instant }
 import ./visit { Target }
 
 fn target(star: Coordinates, seconds: Int = 60) -> Target { Target { name: "x", star, seconds } }
@@ -58,15 +58,37 @@ test "a delay can cost a target its whole exposure" {
   expect delays_in(actual)[4].seconds == 60
 }
 
-test "a delay that gives a target time to rise isn't blamed for what follows" {
-  arcturus = Coordinates { right_ascension: 213.9153, declination: 19.1824 }
-  var rise = midnight
-  while sky.star_direction(hanle().place, arcturus, rise).altitude <= 10_000 { rise += 1 }
+const arcturus = Coordinates { right_ascension: 213.9153, declination: 19.1824 }
 
-  until_rise = rise - after_unwinding([target(dubhe)]).visits[3].exposure.start
-  actual = after_unwinding([target(dubhe, until_rise), target(arcturus, 3600), target(dubhe)])
+// The first second after midnight at which the star comes out from behind the skyline, or goes in.
+fn crosses_skyline(star: Coordinates) -> Instant {
+  site = hanle()
+  is_up = sky.star_direction(site.place, star, midnight).altitude > 10_000
+  var at = midnight
+  while (sky.star_direction(site.place, star, at).altitude > 10_000) == is_up { at += 1 }
+  at
+}
+
+test "a delay that gives a target time to rise isn't blamed for what follows" {
+  start = after_unwinding([target(dubhe)]).visits[3].exposure.start
+  filler = target(dubhe, crosses_skyline(arcturus) - start)
+  actual = after_unwinding([filler, target(arcturus, 3600), target(dubhe)])
   expect actual.is_as_planned()
   expect delays_in(actual).keys() == [2, 3]
+}
+
+test "an unwinding is blamed even if its target only rose in time because of an earlier one" {
+  start = after_unwinding([target(sirius)]).visits[3].exposure.start
+  filler = target(sirius, crosses_skyline(arcturus) - start - 100)
+  actual = after_unwinding([filler, target(arcturus), target(regulus)])
+  expect actual.visits[4].unwinds()
+
+  delays = delays_in(actual)
+  expect delays.keys() == [2, 3, 4, 5]
+  for offset, free in without_cables_from(4, hanle(), actual).visits {
+    expect delays[4 + offset]
+      == Delay { turns: 1, last_turn: 4, start: free.exposure.start, seconds: 60 }
+  }
 }
 
 test "exposure that the cable limit would have cut anyway isn't blamed on the unwinding" {
