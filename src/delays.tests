@@ -3,6 +3,7 @@ import ./fixtures { dubhe, hamal, hanle, midnight, regulus, sirius, ten_hours }
 import ./mount
 import ./schedule { follow }
 import ./sky { Coordinates, Instant }
+import ./skyline { Skyline }
 import ./visit { Target }
 
 fn target(star: Coordinates, seconds: Int = 60) -> Target { Target { name: "x", star, seconds } }
@@ -119,6 +120,22 @@ test "every target that a delay pushes past dawn is blamed on it, however far ar
   expect find(site, ten_hours, actual).values().map(delay => delay.seconds) == [30, 30, 30, 30]
 }
 
+// Half of these are ringed by masts, so that a few minutes often decide whether a target is hidden.
+fn random_site(edit rng: random.Rng) -> Site {
+  var site = hanle()
+  site.mount.azimuth.min = -rng.between(150_000, 300_000)
+  site.mount.azimuth.max = rng.between(150_000, 300_000)
+  site.mount.azimuth.speed = rng.between(1000, 4000)
+  if rng.chance(0.5) {
+    site.skyline = Skyline(List.filled_by(720, i => angles.Direction {
+      azimuth: 500 * i,
+      altitude: if i % 4 == 0 { 89_000 } else { 10_000 },
+    }))
+  }
+
+  site
+}
+
 // Short exposures all over the sky, with a few that wait, in the last two hours of the night.
 fn random_night(site: Site, edit rng: random.Rng) -> Schedule {
   start = ten_hours.dawn - 7200
@@ -178,10 +195,8 @@ fn expect_delays_from(first: Int, site: Site, actual: Schedule, delays: Map<Int,
 }
 
 test "each delay in a random night is what a mount with no cables gains" (seed: u64) {
-  var rng = random.new(seed), site = hanle()
-  site.mount.azimuth.min = -rng.between(150_000, 300_000)
-  site.mount.azimuth.max = rng.between(150_000, 300_000)
-  site.mount.azimuth.speed = rng.between(1000, 4000)
+  var rng = random.new(seed)
+  site = random_site(edit rng)
   actual = random_night(site, edit rng)
   delays = find(site, ten_hours, actual)
 
@@ -193,5 +208,21 @@ test "each delay in a random night is what a mount with no cables gains" (seed: 
       expect not delays.has(index)
       index += 1
     }
+  }
+}
+
+test "whatever came before it, an unwinding is blamed for at least its own turn" (seed: u64) {
+  var rng = random.new(seed)
+  site = random_site(edit rng)
+  actual = random_night(site, edit rng)
+  delays = find(site, ten_hours, actual)
+
+  for index, real in actual.visits {
+    if not real.unwinds() { continue }
+    free = observe(without_cable_limits(site), ten_hours, real.from, real.target).exposure
+    if free.start >= real.exposure.start or free.seconds() < real.exposure.seconds() { continue }
+
+    expect delays.has(index)
+    expect delays[index].start <= free.start or delays[index].seconds > real.exposure.seconds()
   }
 }
