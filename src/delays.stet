@@ -22,25 +22,24 @@ pub fn find(site: Site, night: Night, schedule: Schedule) -> Map<Int, Delay> {
 
   claim every index, delay in result { delay.is_fair(site, night, schedule.visits, index) }
 
-  uncabled = without_cable_limits(site)
   var delays = Map<Int, Delay>(), ahead = schedule.start, turns = 0, last_turn = 0
   for index, visit in schedule.visits {
     invariant turns == 0 or blames_unwindings(schedule.visits[..index], turns, last_turn)
 
-    if turns == 0 { ahead = visit.from }
     if visit.unwinds() {
+      // Earlier unwindings only count if they add to what this one costs.
+      alone = revisit(site, night, visit.from, visit)
+      if turns == 0 or not is_better(revisit(site, night, ahead, visit), alone) {
+        ahead = visit.from
+        turns = 0
+      }
+
       turns += 1
       last_turn = index
     }
 
     if turns == 0 { continue }
-    sooner = if visit.unwinds() {
-      // If the cable limit cut the real exposure short, it cuts this one at the same time.
-      observe(uncabled, Night { ..night, dawn: visit.end().at }, ahead, visit.target)
-    } else {
-      observe(site, night, ahead, visit.target)
-    }
-
+    sooner = revisit(site, night, ahead, visit)
     if is_better(sooner, visit) {
       prove can_expose(site, night, visit.target, sooner.exposure.start, sooner.exposure.seconds())
       start = sooner.exposure.start
@@ -59,6 +58,15 @@ pub fn find(site: Site, night: Night, schedule: Schedule) -> Map<Int, Delay> {
   }
 
   delays
+}
+
+// What the quicker night does about the same target, having come to it from `ahead`.
+fn revisit(site: Site, night: Night, ahead: State, actual: Visit) -> Visit {
+  if not actual.unwinds() { return observe(site, night, ahead, actual.target) }
+
+  // If the cable limit cut the real exposure short, it cuts this one at the same time.
+  until_end = Night { ..night, dawn: actual.end().at }
+  observe(without_cable_limits(site), until_end, ahead, actual.target)
 }
 
 // A delay is only blamed on turns that did unwind, and what it says was lost could have been had:

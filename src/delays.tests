@@ -163,6 +163,17 @@ fn without_cables_from(first: Int, take site: Site, actual: Schedule) -> Schedul
   follow(site, ten_hours, from.at, actual.visits[first..].map(visit => visit.target))
 }
 
+// Whether `free` gains more than it would have from only this visit's unwinding.
+fn adds_to_delay(free: Visit, real: Visit, site: Site) -> Bool {
+  alone = observe(without_cable_limits(site), ten_hours, real.from, real.target)
+  worth(free) > worth(alone)
+}
+
+// Longer is better, and then sooner.
+fn worth(visit: Visit) -> (Int, Int) {
+  if visit.is_skipped() { (0, 0) } else { (visit.exposure.seconds(), -visit.exposure.start) }
+}
+
 // Compares the visits from the unwinding at `first` with a mount that never unwinds, for as long as
 // that one is ahead. Returns the index after those, or none if it's no guide to the rest, because
 // it has gone where the cables would have stopped it even after the real mount's unwindings.
@@ -172,6 +183,7 @@ fn expect_delays_from(first: Int, site: Site, actual: Schedule, delays: Map<Int,
     index = first + offset
     real = actual.visits[index]
     if real.unwinds() {
+      if index > first and not adds_to_delay(free, real, site) { return index }
       turns += 1
       last_turn = index
       apart = real.end().pointing.winding - free.end().pointing.winding
@@ -182,7 +194,7 @@ fn expect_delays_from(first: Int, site: Site, actual: Schedule, delays: Map<Int,
     if not windings.all(winding => site.mount.azimuth.allows(winding)) { return none }
 
     (start, seconds) = (free.exposure.start, free.exposure.seconds())
-    if seconds > 0 and (seconds, -start) > (real.exposure.seconds(), -real.exposure.start) {
+    if worth(free) > worth(real) {
       expect delays.get(index) == Delay { turns, last_turn, start, seconds }
     } else {
       expect not delays.has(index)

@@ -225,6 +225,11 @@ def is_expected(start, seconds, expected):
     )
 
 
+def worth(visit):
+    """Longer is better, and then sooner."""
+    return (visit.seconds, -visit.start) if visit.seconds else (0, 0)
+
+
 def audit_night(site, result):
     """Checks dusk and dawn against the Sun, and returns them, or None if there's no night."""
     minutes = range(site.noon, site.noon + DAY, 60)
@@ -321,11 +326,11 @@ def audit_choice(site, night, state, target, row, finding):
         assert min(visit.seconds for visit in expected) == 0, expected
 
 
-def audit_delay(site, night, lead, end, target, row, finding):
+def audit_delay(site, night, lead, state, end, target, row, finding):
     """Checks the Delay column and what's said of it, against a night that unwinds at no cost.
 
     `lead` has that night's state and the unwindings that put it ahead, or is None if it isn't ahead.
-    Returns its lead over the real night's `end` after this target.
+    Returns its lead after this target, which takes the real night from `state` to `end`.
     """
     exposed, is_blocked, unwinds = int(row.exposed), row.outcome == "BLOCKED", "Unwinds" in finding
     cost = re.search(r"Without .* start at (.{8}) and .*?(?:get (\d+) s more)?\.$", finding)
@@ -337,7 +342,12 @@ def audit_delay(site, night, lead, end, target, row, finding):
 
     if unwinds:  # The short turn, on a mount that has no cables, for no longer than the real one.
         no_cables = site.azimuth._replace(min=-inf, max=inf)
-        expected = expected_visits(site, Night(night.dusk, end.at), lead.state, target, no_cables)
+        expected, alone = (
+            expected_visits(site, Night(night.dusk, end.at), ahead, target, no_cables)
+            for ahead in (lead.state, state)
+        )
+        if max(map(worth, expected)) <= max(map(worth, alone)):  # The earlier ones add nothing.
+            expected, lead = alone, lead._replace(turns=1)
     else:
         expected = expected_visits(site, night, lead.state, target, site.azimuth)
 
@@ -410,7 +420,7 @@ def audit(seed, count):
                 if "Unwinds" in finding:
                     ahead, turns, _ = lead or Lead(state, 0, None)
                     lead = Lead(ahead, turns + 1, row.number)
-                lead = audit_delay(site, night, lead, end, target, row, finding)
+                lead = audit_delay(site, night, lead, state, end, target, row, finding)
             state = end
         except AssertionError:
             print(f"seed {seed}: {state}\n{lead}\n{target}\n{row}\n{finding}")
