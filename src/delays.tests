@@ -120,6 +120,30 @@ test "every target that a delay pushes past dawn is blamed on it, however far ar
   expect find(site, ten_hours, actual).values().map(delay => delay.seconds) == [30, 30, 30, 30]
 }
 
+test "a delay that blocks one target is still blamed for making the next one late" {
+  elnath = Coordinates { right_ascension: 81.5730, declination: 28.6075 }
+  start = after_unwinding([target(dubhe)]).visits[3].exposure.start
+  filler = target(dubhe, crosses_skyline(hamal) - start - 60)
+  actual = after_unwinding([filler, target(hamal, 600), target(elnath)])
+  expect actual.visits[4].is_skipped()
+
+  free = without_cables_from(2, hanle(), actual).visits[3].exposure
+  expect free.start < actual.visits[5].exposure.start
+  expect delays_in(actual).get(5)
+    == Delay { turns: 1, last_turn: 2, start: free.start, seconds: 60 }
+}
+
+test "a series that a delay pushes past dawn is blamed on it to the last exposure that would fit" {
+  start = after_unwinding([target(dubhe)]).visits[3].exposure.start
+  filler = target(dubhe, ten_hours.dawn - start - 100)
+  actual = after_unwinding([filler] + List.filled(6, target(arcturus, 30)))
+  expect actual.visits[4..].all(visit => visit.is_skipped())
+
+  free = without_cables_from(2, hanle(), actual).visits[2..].map(visit => visit.exposure.seconds())
+  delays = delays_in(actual)
+  expect List.filled_by(6, i => delays.get(4 + i)?.seconds else 0) == free
+}
+
 // Half of these are ringed by masts, so that a few minutes often decide whether a target is hidden.
 fn random_site(edit rng: random.Rng) -> Site {
   var site = hanle()
