@@ -160,14 +160,19 @@ fn random_site(edit rng: random.Rng) -> Site {
   site
 }
 
-// Short exposures all over the sky, with a few that wait, in the last two hours of the night.
+// Short exposures all over the sky, with some that repeat and a few that wait, in the last two
+// hours of the night.
 fn random_night(site: Site, edit rng: random.Rng) -> Schedule {
-  start = ten_hours.dawn - 7200
+  start = ten_hours.dawn - rng.between(1000, 7200)
   var targets = List<Target>()
   for i in 0..40 {
-    star = Coordinates {
-      right_ascension: 60.0 + 200.0 * rng.float(),
-      declination: -30.0 + 115.0 * rng.float(),
+    star = if targets.last() is some(last) and rng.chance(0.3) {
+      last.star
+    } else {
+      Coordinates {
+        right_ascension: 60.0 + 200.0 * rng.float(),
+        declination: -30.0 + 115.0 * rng.float(),
+      }
     }
 
     not_before: Instant? = if rng.chance(0.1) { start + 200 * i + rng.below(600) } else { none }
@@ -187,10 +192,10 @@ fn without_cables_from(first: Int, take site: Site, actual: Schedule) -> Schedul
   follow(site, ten_hours, from.at, actual.visits[first..].map(visit => visit.target))
 }
 
-// Whether `free` gains more than it would have from only this visit's unwinding.
-fn adds_to_delay(free: Visit, real: Visit, site: Site) -> Bool {
-  alone = observe(without_cable_limits(site), ten_hours, real.from, real.target)
-  worth(free) > worth(alone)
+// It's ahead, in being ready for the target or in reaching it, and that gets it a better exposure.
+fn beats(visit: Visit, other: Visit) -> Bool {
+  (visit.from.at < other.from.at or visit.exposure.start < other.exposure.start)
+    and worth(visit) > worth(other)
 }
 
 // Longer is better, and then sooner.
@@ -199,15 +204,17 @@ fn worth(visit: Visit) -> (Int, Int) {
 }
 
 // Compares the visits from the unwinding at `first` with a mount that never unwinds, for as long as
-// that one is ahead. Returns the index after those, or none if it's no guide to the rest, because
-// it has gone where the cables would have stopped it even after the real mount's unwindings.
+// that one does better at each target. Returns the index after those, or none if it's no guide to
+// the rest, because it has gone where the cables would have stopped it even after the real mount's
+// unwindings.
 fn expect_delays_from(first: Int, site: Site, actual: Schedule, delays: Map<Int, Delay>) -> Int? {
   var turns = 0, last_turn = first, laps = 0
   for offset, free in without_cables_from(first, site, actual).visits {
     index = first + offset
     real = actual.visits[index]
     if real.unwinds() {
-      if index > first and not adds_to_delay(free, real, site) { return index }
+      alone = observe(without_cable_limits(site), ten_hours, real.from, real.target)
+      if index > first and not beats(free, alone) { return index }
       turns += 1
       last_turn = index
       apart = real.end().pointing.winding - free.end().pointing.winding
@@ -217,14 +224,13 @@ fn expect_delays_from(first: Int, site: Site, actual: Schedule, delays: Map<Int,
     windings = free.exposure.path.map(pointing => pointing.winding + laps * 360_000)
     if not windings.all(winding => site.mount.azimuth.allows(winding)) { return none }
 
-    (start, seconds) = (free.exposure.start, free.exposure.seconds())
-    if worth(free) > worth(real) {
+    if beats(free, real) {
+      (start, seconds) = (free.exposure.start, free.exposure.seconds())
       expect delays.get(index) == Delay { turns, last_turn, start, seconds }
     } else {
       expect not delays.has(index)
+      if not (free.is_skipped() and real.is_skipped()) { return index + 1 }
     }
-
-    if free.end().at >= real.end().at or seconds < real.exposure.seconds() { return index + 1 }
   }
 
   actual.visits.size
