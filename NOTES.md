@@ -21,7 +21,7 @@
 - While it waits, the mount stands still, and then turns just in time.
 - A target that's exactly on the skyline is hidden. The mount may be exactly at a limit.
 - A late target is still observed. An unwinding turn that harms no target is reported, but the list passes.
-- A delay is measured against the same night with its unwinding turns as quick as the short ones. It ends where that night would be no further ahead, or would have exposed a target for less time. An unwinding that only that night would need takes its full time.
+- A delay is measured against the same night with its unwinding turns as quick as the short ones. It ends at the first target for which that night is no further ahead, or gets less time. A target that both nights skip doesn't end it, and nor does one that the delay blocks. An unwinding that only that night would need takes its full time.
 - At each unwinding, the earlier ones are only counted if they add to what it costs. Otherwise the delay is measured from this one alone.
 - The elapsed time runs from the start to the end of the last exposure. The time left before dawn is shown apart from it, and parking isn't counted.
 - A clock time means the one between the Sun's noon on `--date` and the next. A `--start` before dusk waits for dusk, and one after dawn is refused, as is a date with no darkness.

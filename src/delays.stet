@@ -40,21 +40,22 @@ pub fn find(site: Site, night: Night, schedule: Schedule) -> Map<Int, Delay> {
 
     if turns == 0 { continue }
     sooner = revisit(site, night, ahead, visit)
-    if is_better(sooner, visit) {
-      prove can_expose(site, night, visit.target, sooner.exposure.start, sooner.exposure.seconds())
-      start = sooner.exposure.start
-      delays[index] = Delay { turns, last_turn, start, seconds: sooner.exposure.seconds() }
+    if sooner.is_skipped() and visit.is_skipped() { continue }
+
+    // The gap has closed, or the quicker night loses an exposure, say of a target that hadn't risen
+    // yet. Time that's gained in that way isn't time that the unwinding took.
+    if not is_better(sooner, visit) {
+      turns = 0
+      continue
     }
+
+    prove can_expose(site, night, visit.target, sooner.exposure.start, sooner.exposure.seconds())
+    start = sooner.exposure.start
+    delays[index] = Delay { turns, last_turn, start, seconds: sooner.exposure.seconds() }
 
     // The quick turn unwinds the cables as the real one did. At other times the two mounts may be
     // far apart, if one has skipped a target, and each keeps its own winding.
     ahead = if visit.unwinds() { on_same_lap(sooner.end(), visit.end()) } else { sooner.end() }
-
-    // Time that's gained by losing an exposure, say of a target that hadn't risen yet, isn't time
-    // that the unwinding took.
-    if ahead.at >= visit.end().at or sooner.exposure.seconds() < visit.exposure.seconds() {
-      turns = 0
-    }
   }
 
   delays
@@ -96,10 +97,13 @@ spec fn can_expose(site: Site, night: Night, target: Target, start: Instant, sec
     and every at in start..=start + seconds { clears_skyline(site, target.star, at) }
 }
 
+// The exposure is longer, or as long and sooner. Coming later, to a target that has risen by then,
+// doesn't count.
 fn is_better(sooner: Visit, actual: Visit) -> Bool {
   gain = sooner.exposure.seconds() - actual.exposure.seconds()
-  gain > 0
-    or (gain == 0 and not actual.is_skipped() and sooner.exposure.start < actual.exposure.start)
+  starts_sooner = sooner.exposure.start < actual.exposure.start
+  if gain > 0 { return starts_sooner or sooner.from.at < actual.from.at }
+  gain == 0 and not actual.is_skipped() and starts_sooner
 }
 
 fn without_cable_limits(take site: Site) -> Site {

@@ -340,26 +340,33 @@ def audit_delay(site, night, lead, state, end, target, row, finding):
         assert not is_delayed
         return None
 
+    real_start = (read_stop(site, finding).at or inf) if is_blocked else site.time(row.start)
     if unwinds:  # The short turn, on a mount that has no cables, for no longer than the real one.
         no_cables = site.azimuth._replace(min=-inf, max=inf)
         expected, alone = (
             expected_visits(site, Night(night.dusk, end.at), ahead, target, no_cables)
             for ahead in (lead.state, state)
         )
-        if max(map(worth, expected)) <= max(map(worth, alone)):  # The earlier ones add nothing.
-            expected, lead = alone, lead._replace(turns=1)
+
+        # Whether the earlier unwindings add to this one. If the leanings differ, either may be so.
+        adds = [
+            worth(total) > worth(own) and (lead.state.at < state.at or total.start < own.start)
+            for total, own in zip(expected, alone)
+        ]
+        shows_own = is_between(real_start - int(row.delay), [visit.start for visit in alone])
+        if not any(adds) or (shows_own and not all(adds)):
+            expected, lead = alone, Lead(state, 1, row.number)
     else:
         expected = expected_visits(site, night, lead.state, target, site.azimuth)
 
-    real_start = inf if is_blocked else site.time(row.start)
-
     def is_gain(start, seconds):
-        return seconds > 0 and (seconds, -start) > (exposed, -real_start)
+        is_ahead = lead.state.at < state.at or start < real_start
+        return is_ahead and seconds > 0 and (seconds, -start) > (exposed, -real_start)
 
     if not is_delayed:
         assert not all(is_gain(visit.start, visit.seconds) for visit in expected), expected
         seen["delay ends"] += not is_blocked
-        return lead if is_blocked else None
+        return lead if is_blocked and not all(visit.seconds for visit in expected) else None
 
     start = site.time(cost[1]) if is_blocked else real_start - int(row.delay)
     lost = int(cost[2]) if cost and cost[2] else 0
@@ -382,8 +389,7 @@ def audit_delay(site, night, lead, state, end, target, row, finding):
     at = start + exposed + lost
     azimuth, altitude = site.look(target.star, at)
     near = end.winding if unwinds else max(expected, key=lambda visit: visit.seconds).winding
-    state = State(at, near + short_way(azimuth - near), altitude)
-    return lead._replace(state=state) if at < end.at else None
+    return lead._replace(state=State(at, near + short_way(azimuth - near), altitude))
 
 
 def read_stop(site, finding):
