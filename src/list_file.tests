@@ -54,3 +54,9 @@ test "a bad row is refused, with its line" {
   expect row_complaint("x,0,0,1,01:00,23:00") == "3: start_by is earlier than not_before"
   expect row_complaint("x,0,0").starts_with("3: ")
 }
+
+test "ditto marks can't join two rows into one" {
+  notes = "name,ra,dec,exposure,note\nM1,83.6,22,60,red\nM2,323.4,-1,60,\"\nM3,205.5,28,60,\"\n"
+  names = "name,ra,dec,exposure\nM1,83.6,22,60\n\",83.6,22,120\n\",83.6,22,240\n"
+  expect complaint(each(notes, names)) == "3: a quoted cell runs on into the next target's row"
+}
