@@ -1,3 +1,4 @@
+import random
 import ./fixtures { midnight, ten_hours }
 
 fn complaint(text: Str) -> Text {
@@ -59,4 +60,41 @@ test "ditto marks can't join two rows into one" {
   notes = "name,ra,dec,exposure,note\nM1,83.6,22,60,red\nM2,323.4,-1,60,\"\nM3,205.5,28,60,\"\n"
   names = "name,ra,dec,exposure\nM1,83.6,22,60\n\",83.6,22,120\n\",83.6,22,240\n"
   expect complaint(each(notes, names)) == "3: a quoted cell runs on into the next target's row"
+}
+
+type Remark = plain | ditto | opens_quote | arcseconds | quoted
+
+table typed(remark: Remark) -> Str {
+  :plain       => "faint"
+  :ditto       => `"`
+  :opens_quote => `"wide, then deep`
+  :arcseconds  => `under 2"`
+  :quoted      => `"M1, the Crab"`
+}
+
+// The header and the rows, with their columns shuffled. Each exposure is its row's number.
+fn shuffled_list(seed: u64, names_and_notes: [(Text, Text)]) -> List<List<Text>> {
+  var rows: List<List<Text>> = [["name", "note", "ra", "dec", "exposure"]]
+  for i, (name, note) in names_and_notes {
+    rows.push([name, note, "05:30:00", "+22:30:00", "{i + 1}"])
+  }
+
+  var rng = random.new(seed), order = [0, 1, 2, 3, 4]
+  rng.shuffle(edit order)
+  rows.map(row => order.map(column => row[column]))
+}
+
+test "whatever quotes are typed in a list, it's refused or each row is a target" (seed: u64) {
+  (a, b, c) = (each(Remark.all), each(Remark.all), each(Remark.all))
+  remarks: List<(Text, Text)> = [(typed(a), "x"), (typed(b), typed(a)), ("x", typed(c))]
+  text = shuffled_list(seed, remarks).map(row => row.join(",")).join("\n")
+  targets = parse(text, ten_hours) catch _ { return }
+  expect targets.map(target => target.seconds) == [1, 2, 3]
+}
+
+test "a spreadsheet's note may have several lines, with commas and quotes" (seed: u64) {
+  note = each("Filters:\nU, B, V, R, I", "2\" or better,\r\nelse 300 s, 600 s", "1,2,3,4,5", "1\n2")
+  var writer = csv.Writer.for_programs(',')
+  for row in shuffled_list(seed, [("M1, the Crab", note), ("M2", note)]) { writer.write_row(row) }
+  expect parse(writer.take_text(), ten_hours).map(target => target.seconds) == [1, 2]
 }
