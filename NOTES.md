@@ -28,3 +28,4 @@
 - Near a pole it can be dark twice between two noons. The night is the stretch that has the darkest minute.
 - Angles and speeds are rounded to a thousandth of a degree.
 - An unknown column or field is refused, and so is a `start_by` that's earlier than its `not_before`.
+- A quoted cell may have several lines, but not with as many commas as a row and a bare whole number between them. That's refused, since it's how two stray quotes, such as ditto marks, would hide a target.

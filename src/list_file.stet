@@ -9,6 +9,7 @@ pub data Invalid { line: Int, message: Text }
 
 const required_columns: List<Text> = ["name", "ra", "dec", "exposure"]
 const optional_columns: List<Text> = ["not_before", "start_by", "note"]
+const separators = ascii_set(",\n")
 
 // The list's clock times are taken to be in `night`.
 pub fn parse(text: Str, night: Night) -> List<Target> {
@@ -25,6 +26,10 @@ fn read_rows(text: Str, night: Night) -> List<Target> {
   var targets = List<Target>()
   while rows.next() {
     if rows.row.all(cell => cell.is_blank()) { continue }  // This is a spreadsheet's empty row.
+    if rows.row.any(cell => has_swallowed_row(cell, rows.names.size)) {
+      fail invalid(rows, "a quoted cell runs on into the next target's row")
+    }
+
     targets.push(read_target(rows, night))
   }
 
@@ -43,6 +48,14 @@ fn check_columns(header: csv.Reader) {
   for name in required_columns {
     if not header.names.has(name) { fail invalid(header, "the column \"{name}\" is missing") }
   }
+}
+
+// Stray quotes on two rows, such as ditto marks, make one cell of all that's between them. Unlike a
+// note of several lines, it then has a whole row's commas, and an exposure among them.
+fn has_swallowed_row(cell: Str, columns: Int) -> Bool {
+  cell.has('\n')
+    and cell.count(",") >= columns - 1
+    and cell.split_in(separators).any(part => parse_seconds(part.trim()) is not none)
 }
 
 fn read_target(row: csv.Reader, night: Night) -> Target {

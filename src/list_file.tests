@@ -84,8 +84,12 @@ fn shuffled_list(seed: u64, names_and_notes: [(Text, Text)]) -> List<List<Text>>
   rows.map(row => order.map(column => row[column]))
 }
 
-test "whatever quotes are typed in a list, it's refused or each row is a target" (seed: u64) {
-  (a, b, c) = (each(Remark.all), each(Remark.all), each(Remark.all))
+test "whatever quotes are typed in a list, it's refused or each row is a target" (
+  seed: u64,
+  a: Remark,
+  b: Remark,
+  c: Remark,
+) {
   remarks: List<(Text, Text)> = [(typed(a), "x"), (typed(b), typed(a)), ("x", typed(c))]
   text = shuffled_list(seed, remarks).map(row => row.join(",")).join("\n")
   targets = parse(text, ten_hours) catch _ { return }
