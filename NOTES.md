@@ -3,7 +3,9 @@
 ## Open questions
 - **What does the telescope do with a target that it can't see?** The spec doesn't say. Here it keeps to the list's order, skips that target without turning or losing time, and never waits for it to rise or comes back to it. An exposure that meets an obstacle stops there, and isn't resumed. A telescope that behaved otherwise would reach the later targets at other times.
 - **Does the mount look ahead before it turns?** Here it does. It unwinds before an exposure that would otherwise reach the cable limit partway through.
-- **When does the mount decide which way is the short one?** Here it goes by where the target stands at the first second at which the exposure would be allowed to start, and then follows it. So a target that moves on during a slow turn, as it does near the zenith, can make the short turn more than 180°. A mount that chose by where the target will be would get there sooner.
+- **When does the mount decide which way is the short one?** Here it goes by where the target stands at the first second at which the exposure would be allowed to start, and then follows it. So a target that moves on during a slow turn, as it does near the zenith, can make the short turn more than 180°. A mount that chose by where the target will be would get there sooner. At the example site the turn can be about 200°, and if the mount may point straight up, 335°. The report can then call a turn an unwinding though it's shorter than the "short" one.
+- **Does the mount keep tracking while it waits?** Here it stands still, so even a short pause between two exposures of one target costs a turn and the time to settle. At the example site, 60 s exposures that are timed 65 s apart are reported late. A mount that kept tracking would be on time.
+- **Should a delay be shown when the night without it would have had other trouble?** Here it isn't, so a target can be late after an unwinding and show a small Delay, or none. That happens if the quicker night would have needed an unwinding of its own, or would have come to a target before it rose. The alternative is to compare with a mount that has no cables at all, which shows more delays but can promise times that no real night would keep.
 - **How often is an exposure sampled?** Here at every whole second, including its first and its last.
 - **What makes a target late?** Here it's starting after the `start_by` time in its row. A target with no such time is never late, but the time that unwinding cost it is still shown.
 

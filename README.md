@@ -26,7 +26,7 @@ This is part of that night's report, and [examples/winter.txt](examples/winter.t
     From 18:51:35 to 05:50:02, with 0 s left before dawn
     27383 s exposing + 942 s turning + 11182 s waiting = 39507 s elapsed
 
-Wait, Turn, Delay and Exposed are in seconds. Delay is how much later the exposure starts because of unwinding turns. Az and Alt are where the target stands at the start, and Cable is how far the cables are wound at the end, clockwise from north.
+Wait, Turn, Delay and Exposed are in seconds. Delay is how much later the exposure starts because of unwinding turns, and [NOTES.md](NOTES.md) says where that stops being counted. Az and Alt are where the target stands at the start, and Cable is how far the cables are wound at the end, clockwise from north.
 
 ## The observing list
 This is a CSV file with a header, and a row for each exposure in the order to take them.
