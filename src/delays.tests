@@ -224,6 +224,13 @@ fn expect_delays_from(first: Int, site: Site, actual: Schedule, delays: Map<Int,
     windings = free.exposure.path.map(pointing => pointing.winding + laps * 360_000)
     if not windings.all(winding => site.mount.azimuth.allows(winding)) { return none }
 
+    // A target that's hidden the short way has no path, but cables may send a mount the long way.
+    if free.is_skipped() and not real.unwinds() {
+      var from = copy free.from
+      from.pointing.winding += laps * 360_000
+      if observe(site, ten_hours, from, real.target).unwinds() { return none }
+    }
+
     if beats(free, real) {
       (start, seconds) = (free.exposure.start, free.exposure.seconds())
       expect delays.get(index) == Delay { turns, last_turn, start, seconds }
@@ -236,7 +243,7 @@ fn expect_delays_from(first: Int, site: Site, actual: Schedule, delays: Map<Int,
   actual.visits.size
 }
 
-test "each delay in a random night is what a mount with no cables gains" (seed: u64) {
+fn expect_delays_in_random_night(seed: u64) {
   var rng = random.new(seed)
   site = random_site(edit rng)
   actual = random_night(site, edit rng)
@@ -251,6 +258,14 @@ test "each delay in a random night is what a mount with no cables gains" (seed: 
       index += 1
     }
   }
+}
+
+test "each delay in a random night is what a mount with no cables gains" (seed: u64) {
+  expect_delays_in_random_night(seed)
+}
+
+test "a mount with no cables is no guide once the quicker night unwinds to a target behind a mast" {
+  expect_delays_in_random_night(10_465)
 }
 
 test "whatever came before it, an unwinding is blamed for at least its own turn" (seed: u64) {
