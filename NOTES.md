@@ -1,13 +1,7 @@
 # Notes
 
 ## Open questions
-- **What does the telescope do with a target that it can't see?** The spec doesn't say. Here it keeps to the list's order, skips that target without turning or losing time, and never waits for it to rise or comes back to it. An exposure that meets an obstacle stops there, and isn't resumed. A telescope that behaved otherwise would reach the later targets at other times.
-- **Does the mount look ahead before it turns?** Here it does. It unwinds before an exposure that would otherwise reach the cable limit partway through.
-- **When does the mount decide which way is the short one?** Here it goes by where the target stands at the first second at which the exposure would be allowed to start, and then follows it. So a target that moves on during a slow turn, as it does near the zenith, can make the short turn more than 180°. A mount that chose by where the target will be would get there sooner. At the example site the turn can be about 200°, and if the mount may point straight up, 335°. The report can then call a turn an unwinding though it's shorter than the "short" one.
 - **Does the mount keep tracking while it waits?** Here it stands still, so even a short pause between two exposures of one target costs a turn and the time to settle. At the example site, 60 s exposures that are timed 65 s apart are reported late. A mount that kept tracking would be on time.
-- **Should a delay be shown when the night without it would have had other trouble?** Here it isn't, so a target can be late after an unwinding and show a small Delay, or none. That happens if the quicker night would have needed an unwinding of its own, or would have come to a target before it rose. The alternative is to compare with a mount that has no cables at all, which shows more delays but can promise times that no real night would keep.
-- **How often is an exposure sampled?** Here at every whole second, including its first and its last.
-- **What makes a target late?** Here it's starting after the `start_by` time in its row. A target with no such time is never late, but the time that unwinding cost it is still shown.
 
 ## Rules that must always hold
 1. No exposure looks at a mountain: the target is above the skyline at every sampled moment.
@@ -18,12 +12,15 @@
 6. Every target is accounted for, in order. It gets its whole exposure, or I'm told what stopped it.
 
 ## Other rules
+- The telescope keeps to the list's order. It skips a hidden target without turning or losing time, and never waits for it to rise or comes back to it. An exposure that meets an obstacle stops there, and isn't resumed.
+- An exposure is sampled at every whole second, including its first and its last.
 - The mount is altitude-azimuth. Its axes move together at their full speeds, with no time to accelerate, and a turn is rounded up to whole seconds. A mount that needn't move needn't settle. The camera takes no time to read out.
-- The mount turns the short way unless that would overwind the cables, in the turn or during the exposure. Then, of the ways within two laps of that one, it takes the one that exposes for longest. In a tie it takes the fewest laps, and then the shorter turn.
+- The short way is judged by where the target stands before the turn, at the first second at which the exposure would be allowed to start. The mount follows the target from there.
+- The mount looks ahead before it turns. It goes the short way unless that would overwind the cables, in the turn or during the exposure. Then, of the ways within two laps of that one, it takes the one that exposes for longest. In a tie it takes the fewest laps, and then the shorter turn.
 - While it waits, the mount stands still, and then turns just in time.
 - A target that's exactly on the skyline is hidden. The mount may be exactly at a limit.
-- A late target is still observed. An unwinding turn that harms no target is reported, but the list passes.
-- A delay is measured against the same night with its unwinding turns as quick as the short ones. It ends at the first target for which that night is no further ahead, or gets less time. A target that both nights skip doesn't end it, and nor does one that the delay blocks. An unwinding that only that night would need takes its full time.
+- A target is late if it starts after its `start_by`, and is still observed. One with no `start_by` is never late, but its delay is still shown. An unwinding turn that harms no target is reported, but the list passes.
+- A delay is measured against the same night with its unwinding turns as quick as the short ones. That night has cables too, so an unwinding that only it would need takes its full time. The delay ends at the first target for which that night is no further ahead, or gets less time. A target that both nights skip doesn't end it, and nor does one that the delay blocks.
 - At each unwinding, the earlier ones are only counted if they add to what it costs. Otherwise the delay is measured from this one alone.
 - The elapsed time runs from the start to the end of the last exposure. The time left before dawn is shown apart from it, and parking isn't counted.
 - A clock time means the one between the Sun's noon on `--date` and the next. A `--start` before dusk waits for dusk, and one after dawn is refused, as is a date with no darkness.

@@ -28,6 +28,10 @@ This is part of that night's report, and [examples/winter.txt](examples/winter.t
 
 Wait, Turn, Delay and Exposed are in seconds. Delay is how much later the exposure starts because of unwinding turns, and [NOTES.md](NOTES.md) says where that stops being counted. Az and Alt are where the target stands at the start, and Cable is how far the cables are wound at the end, clockwise from north.
 
+Delay is measured against a quicker night that has cables too. It can therefore be small or 0 after an unwinding, if that night would have needed an unwinding of its own. The same goes if it would have come to a target before it rose.
+
+The short way is judged by where the target stands before the turn. A target can move on during the turn, as it does near the zenith, so the "short" turn can exceed 180°, and can even be longer than the unwinding that's taken in its place.
+
 ## The observing list
 This is a CSV file with a header, and a row for each exposure in the order to take them.
 
