@@ -89,3 +89,32 @@ test "the last hour of a night replays the same in a plain model" (rows: List<Ro
 
   expect (schedule.end.at, schedule.end.pointing.winding) == (clock, winding)
 }
+
+type Seconds = Int where 1 <= it <= 120
+data Frame { pause: Seconds, seconds: Seconds }
+
+test "if one long exposure would be whole, so is any series cut from it, on time and in place" (
+  hour: Hour,
+  declination: Declination,
+  frames: List<Frame>,
+) {
+  star = Coordinates { right_ascension: F64(hour * 15), declination: F64(declination) }
+  first = Target { name: "x", star, seconds: 1, not_before: midnight }
+  var series: List<Target> = [first], end = midnight + 1
+  for frame in frames {
+    start = end + frame.pause
+    series.push(Target { ..first, seconds: frame.seconds, not_before: start, start_by: start })
+    end = start + frame.seconds
+  }
+
+  whole = follow(hanle(), ten_hours, ten_hours.dusk, [Target { ..first, seconds: end - midnight }])
+  long = whole.visits[0]
+  if long.exposure.stop is not none or long.unwinds() { return }
+
+  schedule = follow(hanle(), ten_hours, ten_hours.dusk, series)
+  expect schedule.is_as_planned() and schedule.totals().turning == long.turn_seconds
+  for visit in schedule.visits {
+    offset = visit.exposure.start - midnight
+    expect visit.exposure.path == long.exposure.path[offset..offset + visit.target.seconds + 1]
+  }
+}

@@ -29,17 +29,19 @@ DAY = 86400
 Axis = namedtuple("Axis", "min max speed parked")
 Night = namedtuple("Night", "dusk dawn")
 Target = namedtuple("Target", "star seconds not_before start_by")
-State = namedtuple("State", "at winding altitude")
-Visit = namedtuple("Visit", "laps start seconds obstacle winding")
+State = namedtuple("State", "at winding altitude star", defaults=[None])  # the latest star exposed
+Visit = namedtuple("Visit", "laps start seconds obstacle winding tracks", defaults=[False])
 Lead = namedtuple("Lead", "state turns last_turn")
 Stop = namedtuple("Stop", "obstacle at")
 Row = namedtuple("Row", "number name wait turn start delay exposed azimuth altitude cable outcome")
 
+NO_CABLES = Axis(-inf, inf, None, None)
 CAUSES = {
     "dawn": "dawn", "skyline": "skyline", "altitude": "mount's limit", "speed": "moves faster",
     "cables": "wind the cables",
 }
 COSTS = ["be on time", "still be", "s more", "unwindings up to"]
+PAUSES = ["tracks", "tracks, blocked", "stands", "stands, blocked"]
 
 seen = Counter()  # How often each kind of case came up.
 
@@ -132,11 +134,16 @@ def draw_targets(rng, site, start, count):
         if rng.random() < 0.1:  # This one swings around fast, as it passes near the zenith.
             overhead = second_sky.rotation(site.longitude, (site.epoch + due) / DAY)
             star = round(overhead + rng.uniform(0, 5)) % 360, round(site.latitude)
-        if targets and rng.random() < 0.05:
-            star = targets[-1].star
         times = sorted(site.time(clock(due + rng.randint(-900, 900))) for _ in range(2))
         not_before = times[0] if rng.random() < 0.15 else None
         start_by = times[1] if rng.random() < 0.4 else None
+        if targets and rng.random() < 0.2:  # This one repeats a star, often after a pause.
+            earlier = rng.choice(targets[-2:])
+            star = earlier.star
+            if rng.random() < 0.7:
+                pause = rng.randint(1, rng.choice([40, 40, 900]))
+                not_before = site.time(clock((earlier.not_before or due) + earlier.seconds + pause))
+                start_by = rng.choice([None, not_before])
         targets.append(Target(star, rng.randint(1, longest), not_before, start_by))
     return targets
 
@@ -172,6 +179,17 @@ def ready_time(night, state, target):
     return max(state.at, night.dusk, target.not_before or night.dusk)
 
 
+def mount_obstacle(site, step, winding, altitude, lean, cables):
+    """What keeps the mount from following a star that has moved `step` around in one second."""
+    room = lean * azimuth_slack(altitude)
+    return (
+        "altitude" if not is_within(site.altitude, altitude, lean * SLACK)
+        else "speed" if abs(step) * (1 - 2 * radians(room)) > site.azimuth.speed + lean * SLACK
+        else "cables" if not is_within(cables, winding, room)
+        else None
+    )
+
+
 def attempt(site, night, state, target, laps, lean, cables):
     """The visit that goes `laps` beyond the short way, and whether it ends past the cable limit."""
     at, start = ready_time(night, state, target), None
@@ -186,16 +204,12 @@ def attempt(site, night, state, target, laps, lean, cables):
                 continue
             start, step = at, 0
 
-        room = lean * azimuth_slack(altitude)
         clearance, slack = site.clearance(azimuth, altitude)
-        overwinds = not is_within(cables, winding, room)
+        overwinds = not is_within(cables, winding, lean * azimuth_slack(altitude))
         obstacle = (
             "dawn" if at > night.dawn
             else "skyline" if clearance <= -lean * slack
-            else "altitude" if not is_within(site.altitude, altitude, lean * SLACK)
-            else "speed" if abs(step) * (1 - 2 * radians(room)) > site.azimuth.speed + lean * SLACK
-            else "cables" if overwinds
-            else None
+            else mount_obstacle(site, step, winding, altitude, lean, cables)
         )
         if obstacle or at == start + target.seconds:
             seconds = max(at - start - 1, 0) if obstacle else target.seconds
@@ -203,18 +217,47 @@ def attempt(site, night, state, target, laps, lean, cables):
         at += 1
 
 
-def expected_visits(site, night, state, target, cables):
-    """What the notes say that the telescope does, leaning each way."""
-    visits = []
-    for lean in (1, -1):
-        ways = [attempt(site, night, state, target, 0, lean, cables)]
-        short, overwinds = ways[0]
-        if overwinds:
-            back = -1 if short.winding > state.winding else 1
-            for laps in (back, -back, 2 * back, -2 * back):
-                ways.append(attempt(site, night, state, target, laps, lean, cables))
-        visits.append(max(ways, key=lambda way: (way[0].seconds, not way[0].seconds and not way[1]))[0])
-    return visits
+def follow_wait(site, state, end, lean):
+    """The state at `end` of a mount that keeps following its star, or None if it can't."""
+    for at in range(state.at + 1, end + 1):
+        azimuth, altitude = site.look(state.star, at)
+        step = short_way(azimuth - state.winding)
+        state = State(at, state.winding + step, altitude, state.star)
+        if mount_obstacle(site, step, state.winding, altitude, lean, site.azimuth):
+            return None
+    return state
+
+
+def tracked_visit(site, night, state, target, lean):
+    """The visit that tracks through the target's wait, or None if the mount stands still."""
+    ready = ready_time(night, state, target)
+    if target.star == state.star and ready > state.at:
+        if arrival := follow_wait(site, state, ready, lean):
+            visit, overwinds = attempt(site, night, arrival, target, 0, lean, site.azimuth)
+            return None if overwinds else visit._replace(tracks=True)
+
+
+def turned_visit(site, night, state, target, lean, cables):
+    ways = [attempt(site, night, state, target, 0, lean, cables)]
+    short, overwinds = ways[0]
+    if overwinds:
+        back = -1 if short.winding > state.winding else 1
+        for laps in (back, -back, 2 * back, -2 * back):
+            ways.append(attempt(site, night, state, target, laps, lean, cables))
+    return max(ways, key=lambda way: (way[0].seconds, not way[0].seconds and not way[1]))[0]
+
+
+def expected_visits(site, night, state, target, free_until=None):
+    """What the notes say that the telescope does, leaning each way.
+
+    With `free_until`, a turn and its exposure take no notice of the cables, and stop at that time.
+    """
+    until, cables = (night._replace(dawn=free_until), NO_CABLES) if free_until else (night, site.azimuth)
+    return [
+        tracked_visit(site, night, state, target, lean)
+        or turned_visit(site, until, state, target, lean, cables)
+        for lean in (1, -1)
+    ]
 
 
 def is_expected(start, seconds, expected):
@@ -259,7 +302,7 @@ def audit_safety(site, night, state, target, row, finding):
     for at in reversed(range(start, start + int(row.exposed) + 1)):
         azimuth, altitude = site.look(target.star, at)
         winding += short_way(azimuth - winding)
-        states.append(State(at, winding, altitude))
+        states.append(State(at, winding, altitude, target.star))
         clearance, slack = site.clearance(azimuth, altitude)
         assert clearance > -slack and night.dusk <= at <= night.dawn
         assert is_within(site.altitude, altitude, SLACK)
@@ -272,6 +315,12 @@ def audit_safety(site, night, state, target, row, finding):
     if unwinding := re.search(r"Unwinds (\S+)° in (\d+) s", finding):
         slack = PRINTED + azimuth_slack(altitude) + azimuth_slack(state.altitude)
         assert abs(winding - state.winding - float(unwinding[1])) < slack and unwinding[2] == row.turn
+
+    # With no turn, the mount got there by following the star, within its limits and on the same lap.
+    if row.turn == "0" and target.star == state.star:
+        arrival = follow_wait(site, state, start, 1)
+        assert arrival and abs(arrival.winding - winding) < SLACK
+        return end
 
     # A turn has time to settle, and is no longer than that unless the mount was still chasing.
     needed = [ceil(turn_time(site, state, winding, altitude, lean)) for lean in (1, -1)]
@@ -310,14 +359,18 @@ def audit_visit(site, night, state, target, row, finding):
 
 def audit_choice(site, night, state, target, row, finding):
     """Checks that the target gets all that it could, and as soon as it could."""
-    expected = expected_visits(site, night, state, target, site.azimuth)
+    expected = expected_visits(site, night, state, target)
     stop = read_stop(site, finding)
     obstacle = stop and stop.obstacle
     assert obstacle in [visit.obstacle for visit in expected], expected
     assert ("the short turn" in finding) in [visit.laps != 0 for visit in expected], expected
     seen[obstacle] += 1
+    if target.star == state.star and ready_time(night, state, target) > state.at:
+        seen[("tracks" if expected[0].tracks else "stands") + ", blocked" * (row.exposed == "0")] += 1
 
     if row.outcome != "BLOCKED":
+        assert row.turn == "0" or not all(visit.tracks for visit in expected), expected
+        assert row.turn != "0" or row.wait == "0" or any(visit.tracks for visit in expected), expected
         assert is_expected(site.time(row.start), int(row.exposed), expected), expected
         assert any(abs(float(row.cable) - visit.winding) < 180 for visit in expected), expected
     elif obstacle != "dawn":  # The obstacle may be at the second sample, and not the first.
@@ -342,9 +395,8 @@ def audit_delay(site, night, lead, state, end, target, row, finding):
 
     real_start = (read_stop(site, finding).at or inf) if is_blocked else site.time(row.start)
     if unwinds:  # The short turn, on a mount that has no cables, for no longer than the real one.
-        no_cables = site.azimuth._replace(min=-inf, max=inf)
         expected, alone = (
-            expected_visits(site, Night(night.dusk, end.at), ahead, target, no_cables)
+            expected_visits(site, night, ahead, target, free_until=end.at)
             for ahead in (lead.state, state)
         )
 
@@ -357,7 +409,7 @@ def audit_delay(site, night, lead, state, end, target, row, finding):
         if not any(adds) or (shows_own and not all(adds)):
             expected, lead = alone, Lead(state, 1, row.number)
     else:
-        expected = expected_visits(site, night, lead.state, target, site.azimuth)
+        expected = expected_visits(site, night, lead.state, target)
 
     def is_gain(start, seconds):
         is_ahead = lead.state.at < state.at or start < real_start
@@ -389,7 +441,7 @@ def audit_delay(site, night, lead, state, end, target, row, finding):
     at = start + exposed + lost
     azimuth, altitude = site.look(target.star, at)
     near = end.winding if unwinds else max(expected, key=lambda visit: visit.seconds).winding
-    return lead._replace(state=State(at, near + short_way(azimuth - near), altitude))
+    return lead._replace(state=State(at, near + short_way(azimuth - near), altitude, target.star))
 
 
 def read_stop(site, finding):
@@ -459,5 +511,5 @@ if __name__ == "__main__":
 
     # An audit that no longer reached one of these would pass without checking it.
     assert seen["rows"] > 100_000
-    for case in [*CAUSES, *COSTS, "no night", "wait", "LATE", "INTERRUPTED", "unwinds", "delay ends"]:
+    for case in [*CAUSES, *COSTS, *PAUSES, "no night", "wait", "LATE", "INTERRUPTED", "unwinds", "delay ends"]:
         assert seen[case], f"no case of {case} came up"
