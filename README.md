@@ -45,6 +45,8 @@ This is a CSV file with a header, and a row for each exposure in the order to ta
 | `start_by` | Optional. The target is late if it starts after this time |
 | `note` | Optional, and ignored |
 
+For a time series, give each row the same `ra` and `dec`, and its own `not_before`. The mount keeps tracking through the pauses, with no turn and no time to settle, unless its limits or the cables rule that out. Then it stands still and turns, as it does for a new target.
+
 ## The site
 This is a JSON file like [examples/hanle.json](examples/hanle.json), whose mount and skyline are made up. Angles are in degrees, and azimuth runs from north through east.
 

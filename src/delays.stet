@@ -8,6 +8,7 @@ import ./night { Night }
 import ./schedule { Schedule }
 import ./site { Site }
 import ./sky { Instant }
+import ./tracking { keep_tracking }
 import ./visit { State, Target, Visit, observe }
 
 // `turns` unwinding turns have added to the delay, and the last was to the visit at `last_turn`.
@@ -63,6 +64,8 @@ pub fn find(site: Site, night: Night, schedule: Schedule) -> Map<Int, Delay> {
 
 // What the quicker night does about the same target, having come to it from `ahead`.
 fn revisit(site: Site, night: Night, ahead: State, actual: Visit) -> Visit {
+  // Only a turn is made quicker, so tracking has to stay within the cables' limits.
+  if keep_tracking(site, night, ahead, actual.target) is some(tracked) { return tracked }
   if not actual.unwinds() { return observe(site, night, ahead, actual.target) }
 
   // If the cable limit cut the real exposure short, it cuts this one at the same time.

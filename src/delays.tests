@@ -144,6 +144,30 @@ test "a series that a delay pushes past dawn is blamed on it to the last exposur
   expect List.filled_by(6, i => delays.get(4 + i)?.seconds else 0) == free
 }
 
+// Exposures of a minute, timed 65 s apart.
+fn series(star: Coordinates, first: Instant, count: Size) -> List<Target> {
+  List.filled_by(count, i => Target { ..target(star), not_before: first + 65 * i })
+}
+
+test "the quicker night tracks through the waits that the real one is too late for" {
+  first = after_unwinding([target(dubhe)]).visits[3].exposure.start - 30
+  delays = delays_in(after_unwinding(series(dubhe, first, 10)))
+  expect delays.keys() == [2, 3, 4, 5, 6, 7, 8]
+  for i in 0..6 { expect delays[3 + i].start == first + 65 * i }
+}
+
+test "the quicker night doesn't track into an exposure that would overwind, but turns at once" {
+  var site = hanle()
+  site.mount.parked = mount.Pointing { winding: 180_000, altitude: 40_000 }
+  site.mount.azimuth.max = sky.star_direction(site.place, sirius, midnight + 100).azimuth
+  actual = follow(site, ten_hours, ten_hours.dusk, series(sirius, midnight, 4))
+  expect actual.visits.map(visit => visit.unwinds()) == [false, true, false, false]
+
+  // The short turn and its settling take 6 s, and then the series catches up.
+  expect find(site, ten_hours, actual).values().map(delay => delay.start - midnight)
+    == [66, 130, 195]
+}
+
 // Half of these are ringed by masts, so that a few minutes often decide whether a target is hidden.
 fn random_site(edit rng: random.Rng) -> Site {
   var site = hanle()
@@ -182,6 +206,17 @@ fn random_night(site: Site, edit rng: random.Rng) -> Schedule {
   follow(site, ten_hours, start, targets)
 }
 
+// The same list, with each repeat of a star held until about the time when it was reached.
+fn with_timed_repeats(site: Site, untimed: Schedule, edit rng: random.Rng) -> Schedule {
+  var targets = untimed.visits.map(visit => visit.target)
+  for i in 1..targets.size {
+    if targets[i].star != targets[i - 1].star { continue }
+    targets[i].not_before = untimed.visits[i].from.at + rng.between(-100, 10)
+  }
+
+  follow(site, ten_hours, untimed.start.at, targets)
+}
+
 // Parks a mount that has no cables where the real one stood before the visit at `first`, and gives
 // it the rest of the list.
 fn without_cables_from(first: Int, take site: Site, actual: Schedule) -> Schedule {
@@ -212,6 +247,10 @@ fn expect_delays_from(first: Int, site: Site, actual: Schedule, delays: Map<Int,
   for offset, free in without_cables_from(first, site, actual).visits {
     index = first + offset
     real = actual.visits[index]
+    var from = copy free.from  // This is on the lap that the real mount has unwound to.
+    from.pointing.winding += laps * 360_000
+    if free.is_tracked and keep_tracking(site, ten_hours, from, real.target) is none { return none }
+
     if real.unwinds() {
       alone = observe(without_cable_limits(site), ten_hours, real.from, real.target)
       if index > first and not beats(free, alone) { return index }
@@ -226,8 +265,6 @@ fn expect_delays_from(first: Int, site: Site, actual: Schedule, delays: Map<Int,
 
     // A target that's hidden the short way has no path, but cables may send a mount the long way.
     if free.is_skipped() and not real.unwinds() {
-      var from = copy free.from
-      from.pointing.winding += laps * 360_000
       if observe(site, ten_hours, from, real.target).unwinds() { return none }
     }
 
@@ -246,7 +283,12 @@ fn expect_delays_from(first: Int, site: Site, actual: Schedule, delays: Map<Int,
 fn expect_delays_in_random_night(seed: u64) {
   var rng = random.new(seed)
   site = random_site(edit rng)
-  actual = random_night(site, edit rng)
+  untimed = random_night(site, edit rng)
+  expect_delays_in(site, untimed)
+  expect_delays_in(site, with_timed_repeats(site, untimed, edit rng))
+}
+
+fn expect_delays_in(site: Site, actual: Schedule) {
   delays = find(site, ten_hours, actual)
 
   var index = 0

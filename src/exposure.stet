@@ -1,6 +1,6 @@
 // Follows one star across the sky a second at a time, until its exposure is done or has to stop.
 import ./angles { Direction, full_turn, half_turn }
-import ./mount { Axis, Pointing }
+import ./mount { Axis, Mount, Pointing }
 import ./site { Site }
 import ./sky { Coordinates, Instant }
 
@@ -65,9 +65,14 @@ fn obstacle_at(
 ) -> Obstacle? {
   if is_light { return :dawn }
   if site.skyline.hides(seen) { return :skyline }
-  if not site.mount.altitude.allows(to.altitude) { return :altitude_limit }
-  if site.mount.seconds_to_move(from, to) > 1 { return :too_fast }
-  if not site.mount.azimuth.allows(to.winding) { return :cable_limit }
+  mount_obstacle(site.mount, from, to)
+}
+
+// What keeps the mount from making this move in one second.
+pub fn mount_obstacle(mount: Mount, from: Pointing, to: Pointing) -> Obstacle? {
+  if not mount.altitude.allows(to.altitude) { return :altitude_limit }
+  if mount.seconds_to_move(from, to) > 1 { return :too_fast }
+  if not mount.azimuth.allows(to.winding) { return :cable_limit }
   none
 }
 

@@ -39,6 +39,27 @@ test "a declination keeps its sign when its degrees are zero" {
   expect parse_declination(each("90:00:01", "-91", "+-5:00", "--5:00", "++5:00")) is none
 }
 
+fn star_of(ra_and_dec: Str) -> Coordinates {
+  parse("name,ra,dec,exposure\nx,{ra_and_dec},1\n", ten_hours)[0].star
+}
+
+type Minute = Int where 0 <= it < 60
+type Hour = Int where 0 <= it < 24
+
+test "coordinates are the same however they're written, and not if their last digit differs" (
+  hour: Hour,
+  minute: Minute,
+  step: Minute,
+) {
+  seconds = (0.96 * F64(step)).to_fixed(2)
+  ra = (F64(15_000 * hour + 250 * minute + 4 * step) / 1000.0).to_fixed(3)
+  dec = (F64(hour) + F64(minute) / 100.0).to_fixed(2)
+  star = star_of("{hour}:{minute}:{seconds},-{hour} {minute * 36 / 60} {minute * 36 % 60}")
+  expect star.is_same_as(star_of("{ra},-{dec}"))
+  expect not star.is_same_as(star_of("{ra}0000001,-{dec}"))
+  expect not star.is_same_as(star_of("{ra},-{dec}00000001"))
+}
+
 test "a bad header is refused" {
   expect complaint("") == "1: the column \"name\" is missing"
   expect complaint("name,ra,dec\n") == "1: the column \"exposure\" is missing"

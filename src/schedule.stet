@@ -3,6 +3,7 @@ import ./exposure { is_within }
 import ./night { Night }
 import ./site { Site }
 import ./sky { Instant }
+import ./tracking { keep_tracking }
 import ./visit { State, Target, Visit, observe }
 
 pub type Schedule {
@@ -40,7 +41,8 @@ pub fn follow(site: Site, night: Night, start: Instant, targets: [Target]) -> Sc
   for done, target in targets {
     invariant schedule.start == parked and schedule.visits.size == done
 
-    schedule.add(observe(site, night, schedule.end, target))
+    from = schedule.end
+    schedule.add(keep_tracking(site, night, from, target) else observe(site, night, from, target))
   }
 
   schedule

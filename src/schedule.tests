@@ -37,19 +37,27 @@ fn is_over_ridge(seen: Direction) -> Bool {
 }
 
 // Follows a star by counting its crossings of north, and returns the winding at each second until
-// something is in the way. The mount tracks at up to a degree a second.
-fn model_windings(target: Target, start: Instant, first_lap: Int, limit: Limit) -> List<Int> {
+// something is in the way. The mount tracks at up to a degree a second, and down to 5 degrees. For
+// the first `wait` seconds the shutter is shut.
+fn model_windings(
+  target: Target,
+  start: Instant,
+  wait: Int,
+  first_lap: Int,
+  limit: Limit,
+) -> List<Int> {
   place = hanle().place
   var windings = List<Int>(), lap = first_lap
   var azimuth = sky.star_direction(place, target.star, start).azimuth
-  for at in start..=min(start + target.seconds, ten_hours.dawn) {
+  for at in start..=min(start + wait + target.seconds, ten_hours.dawn) {
     seen = sky.star_direction(place, target.star, at)
     if azimuth > 270_000 and seen.azimuth < 90_000 { lap += 1 }
     if azimuth < 90_000 and seen.azimuth > 270_000 { lap -= 1 }
     azimuth = seen.azimuth
 
     winding = lap * 360_000 + azimuth
-    if not is_over_ridge(seen) or winding.abs() > limit * 1000 { break }
+    if at >= start + wait and not is_over_ridge(seen) { break }
+    if seen.altitude < 5000 or winding.abs() > limit * 1000 { break }
     if windings.last() is some(last) and (winding - last).abs() > 1000 { break }
     windings.push(winding)
   }
@@ -77,12 +85,16 @@ test "the last hour of a night replays the same in a plain model" (rows: List<Ro
   var clock = start, winding = 0
   for visit in schedule.visits {
     if visit.is_skipped() { continue }
-    clock += visit.wait_seconds + visit.turn_seconds
-    winding += visit.rotation()
-    expect visit.rotation().abs() <= visit.turn_seconds * 1000
+    tracked = if visit.is_tracked { visit.wait_seconds } else { 0 }
+    if not visit.is_tracked {
+      clock += visit.wait_seconds + visit.turn_seconds
+      winding += visit.rotation()
+      expect visit.rotation().abs() <= visit.turn_seconds * 1000
+    }
 
-    windings = model_windings(visit.target, clock, winding.floor_div(360_000), limit)
-    expect visit.exposure.path.map(pointing => pointing.winding) == windings
+    windings = model_windings(visit.target, clock, tracked, winding.floor_div(360_000), limit)
+    expect windings[0] == winding
+    expect visit.exposure.path.map(pointing => pointing.winding) == windings[tracked..]
     clock += windings.size - 1
     winding = windings[windings.size - 1]
   }

@@ -13,6 +13,15 @@ pub data Place { latitude: F64, longitude: F64 }
 // A position among the stars, in degrees.
 pub data Coordinates { right_ascension: F64, declination: F64 }
 
+// One value can be read a little differently from hours and from degrees. This many degrees is ten
+// times that rounding, and far below the last digit of any catalog.
+const rounding = 1e-12
+
+pub fn Coordinates.is_same_as(self, other: Coordinates) -> Bool {
+  (@right_ascension - other.right_ascension).abs() < rounding
+    and (@declination - other.declination).abs() < rounding
+}
+
 const j2000: Instant = 946_728_000  // This is noon on 1 January 2000.
 const days_per_century = 36_525.0
 

@@ -21,8 +21,8 @@ fn Target.earliest_start(self, night: Night) -> Instant {
   max(night.dusk, @not_before else night.dusk)
 }
 
-// The telescope between two targets.
-pub data State { at: Instant, pointing: Pointing }
+// The telescope between two targets. `star` is the latest that got any exposure.
+pub data State { at: Instant, pointing: Pointing, star: Coordinates? = none }
 
 // The short turn that wasn't taken, and where it would have led past the cable limit.
 pub data Unwinding { short_rotation: Int, overwound: Stop }
@@ -30,7 +30,8 @@ pub data Unwinding { short_rotation: Int, overwound: Stop }
 pub data Visit {
   target: Target,
   from: State,
-  laps: Int = 0,  // The turn is this many full turns clockwise of the short one.
+  laps: Int = 0,             // The turn is this many full turns clockwise of the short one.
+  is_tracked: Bool = false,  // The mount follows the star through the wait, and makes no turn.
   wait_seconds: Int = 0,
   turn_seconds: Int = 0,
   exposure: Exposure,
@@ -59,10 +60,10 @@ pub fn Visit.end(self) -> State {
 
   if @is_skipped() { return @from }
   seconds = @exposure.seconds()
-  State { at: @exposure.start + seconds, pointing: @exposure.path[seconds] }
+  State { at: @exposure.start + seconds, pointing: @exposure.path[seconds], star: @target.star }
 }
 
-// How far the turn wound the cables.
+// How far the cables were wound before the exposure, by the turn or by tracking.
 pub fn Visit.rotation(self) -> Int {
   if @is_skipped() { 0 } else { @exposure.path[0].winding - @from.pointing.winding }
 }
@@ -165,7 +166,8 @@ spec fn Visit.is_no_worse_than(self, other: Visit, site: Site, short_rotation: I
   (short_rotation + @laps * full_turn).abs() <= (short_rotation + other.laps * full_turn).abs()
 }
 
-// Turns the short way, unless that would overwind the cables and another way exposes for longer.
+// The visit of a mount that stands still for any wait. It turns the short way, unless that would
+// overwind the cables and another way exposes for longer.
 pub fn observe(site: Site, night: Night, from: State, target: Target) -> Visit {
   claim result.from == from and identical(result.target, target) and result.is_sound(site, night)
   claim result.goes_best_way(site, night)
@@ -200,7 +202,7 @@ pub fn observe(site: Site, night: Night, from: State, target: Target) -> Visit {
 }
 
 // The exposure's stop, if the mount would be past its cable limit there.
-fn Visit.overwound(self, site: Site) -> Stop? {
+pub fn Visit.overwound(self, site: Site) -> Stop? {
   stop = try @exposure.stop
   if site.mount.azimuth.allows(stop.pointing.winding) { none } else { stop }
 }
