@@ -8,7 +8,7 @@ import ./night { Night }
 import ./schedule { Schedule }
 import ./site { Site }
 import ./sky { Instant }
-import ./tracking { keep_tracking }
+import ./tracking { Tracker }
 import ./visit { State, Target, Visit, observe }
 
 // `turns` unwinding turns have added to the delay, and the last was to the visit at `last_turn`.
@@ -24,13 +24,14 @@ pub fn find(site: Site, night: Night, schedule: Schedule) -> Map<Int, Delay> {
   claim every index, delay in result { delay.is_fair(site, night, schedule.visits, index) }
 
   var delays = Map<Int, Delay>(), ahead = schedule.start, turns = 0, last_turn = 0
+  var tracker = Tracker(site)
   for index, visit in schedule.visits {
     invariant turns == 0 or blames_unwindings(schedule.visits[..index], turns, last_turn)
 
     if visit.unwinds() {
       // Earlier unwindings only count if they add to what this one costs.
-      alone = revisit(site, night, visit.from, visit)
-      if turns == 0 or not is_better(revisit(site, night, ahead, visit), alone) {
+      alone = revisit(edit tracker, night, visit.from, visit)
+      if turns == 0 or not is_better(revisit(edit tracker, night, ahead, visit), alone) {
         ahead = visit.from
         turns = 0
       }
@@ -40,7 +41,7 @@ pub fn find(site: Site, night: Night, schedule: Schedule) -> Map<Int, Delay> {
     }
 
     if turns == 0 { continue }
-    sooner = revisit(site, night, ahead, visit)
+    sooner = revisit(edit tracker, night, ahead, visit)
     if sooner.is_skipped() and visit.is_skipped() { continue }
 
     // The gap has closed, or the quicker night loses an exposure, say of a target that hadn't risen
@@ -63,14 +64,14 @@ pub fn find(site: Site, night: Night, schedule: Schedule) -> Map<Int, Delay> {
 }
 
 // What the quicker night does about the same target, having come to it from `ahead`.
-fn revisit(site: Site, night: Night, ahead: State, actual: Visit) -> Visit {
+fn revisit(edit tracker: Tracker, night: Night, ahead: State, actual: Visit) -> Visit {
   // Only a turn is made quicker, so tracking has to stay within the cables' limits.
-  if keep_tracking(site, night, ahead, actual.target) is some(tracked) { return tracked }
-  if not actual.unwinds() { return observe(site, night, ahead, actual.target) }
+  if tracker.keep_tracking(night, ahead, actual.target) is some(tracked) { return tracked }
+  if not actual.unwinds() { return observe(tracker.site, night, ahead, actual.target) }
 
   // If the cable limit cut the real exposure short, it cuts this one at the same time.
   until_end = Night { ..night, dawn: actual.end().at }
-  observe(without_cable_limits(site), until_end, ahead, actual.target)
+  observe(without_cable_limits(tracker.site), until_end, ahead, actual.target)
 }
 
 // A delay is only blamed on turns that did unwind, and what it says was lost could have been had:

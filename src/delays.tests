@@ -249,7 +249,10 @@ fn expect_delays_from(first: Int, site: Site, actual: Schedule, delays: Map<Int,
     real = actual.visits[index]
     var from = copy free.from  // This is on the lap that the real mount has unwound to.
     from.pointing.winding += laps * 360_000
-    if free.is_tracked and keep_tracking(site, ten_hours, from, real.target) is none { return none }
+    var tracker = Tracker(site)
+    if free.is_tracked and tracker.keep_tracking(ten_hours, from, real.target) is none {
+      return none
+    }
 
     if real.unwinds() {
       alone = observe(without_cable_limits(site), ten_hours, real.from, real.target)

@@ -3,7 +3,7 @@ import ./exposure { is_within }
 import ./night { Night }
 import ./site { Site }
 import ./sky { Instant }
-import ./tracking { keep_tracking }
+import ./tracking { Tracker }
 import ./visit { State, Target, Visit, observe }
 
 pub type Schedule {
@@ -38,11 +38,13 @@ pub fn follow(site: Site, night: Night, start: Instant, targets: [Target]) -> Sc
 
   parked = State { at: start, pointing: site.mount.parked }
   var schedule = Schedule { start: parked, visits: [], end: parked }
+  var tracker = Tracker(site)
   for done, target in targets {
     invariant schedule.start == parked and schedule.visits.size == done
 
     from = schedule.end
-    schedule.add(keep_tracking(site, night, from, target) else observe(site, night, from, target))
+    visit = tracker.keep_tracking(night, from, target) else observe(site, night, from, target)
+    schedule.add(visit)
   }
 
   schedule

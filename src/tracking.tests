@@ -71,3 +71,25 @@ test "a tracked row that gets no second is blocked as of not_before, and costs n
   expect visits[0].wait_seconds == 0 and visits[0].end() == visits[0].from
   expect (visits[1].wait_seconds, visits[1].turn_seconds) == (2, 0)
 }
+
+type Seconds = Int where 0 <= it <= 300
+data Question { is_regulus: Bool, is_later: Bool, is_wound: Bool, wait: Seconds }
+
+test "a tracker's answer doesn't depend on what it was asked before" (questions: List<Question>) {
+  var site = hanle()
+  site.mount.azimuth.min = -400_000
+  site.mount.azimuth.max = sky.star_direction(site.place, regulus, midnight + 200).azimuth
+  var used = Tracker(site)
+  for question in questions {
+    star = if question.is_regulus { regulus } else { dubhe }
+    var from = after(site, regulus, [held(regulus, midnight)])[0].from
+    from.star = star
+    if question.is_later { from.at += 1 }
+    if question.is_wound { from.pointing.winding -= 360_000 }
+
+    target = held(star, midnight + question.wait, 1)
+    var fresh = Tracker(site)
+    expect used.keep_tracking(ten_hours, from, target)
+      == fresh.keep_tracking(ten_hours, from, target)
+  }
+}

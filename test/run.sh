@@ -22,6 +22,15 @@ examples=$(dirname "$0")/../examples
 expect_exit 1 "$PROGRAM" "$examples/hanle.json" "$examples/winter.csv" --date 2027-01-08
 diff "$examples/winter.txt" out
 
+# Each of these rows is tracked through the whole night and then blocked. That has to be quick.
+{
+  echo name,ra,dec,exposure,not_before
+  echo first,0,85,1,
+  awk 'BEGIN { for (i = 0; i < 100000; i++) printf "again,0,85,1,06:%02d\n", i % 60 }'
+} > series.csv
+expect_exit 1 timeout 60 "$PROGRAM" "$examples/hanle.json" series.csv --date 2027-01-08
+expect_text out '1 complete, 0 interrupted, 100000 blocked'
+
 expect_exit 2 "$PROGRAM" "$examples/hanle.json" missing --date 2027-01-08
 expect_text err 'no such file or folder'
 
