@@ -193,3 +193,54 @@ test "the mount stands still if the star passes the altitude limit during the wa
     """
   expect_report(hanle, rows, "--start 21:00", 0, report)
 }
+
+test "a target that sets during its own unwinding is told from one that's hidden" with scenarios {
+  rows = """
+    M74,24.174,15.784,60,,
+    NGC 7331,339.267,34.416,60,,
+    M31,10.685,41.269,60,,
+    """
+  report = """
+    #  Target    Wait  Turn     Start  Delay  Exposed      Az    Alt   Cable  Result
+    1  M74          0     0         -      -        0       -      -  250.0°  BLOCKED
+    2  NGC 7331     0     0         -      -        0       -      -  250.0°  BLOCKED
+    3  M31          0   316  23:16:16    189       60  304.1°  26.1°  -55.8°  ok, unwinds
+
+    #1 M74
+      Would have to unwind: the short turn of +22.4° would have the cables past 270.0° by 23:13:07.
+      Blocked at 23:16:48: it's at altitude 25.8°, behind the 26.5° skyline at azimuth 272.9°.
+      Without that unwinding, it would start at 23:13:07 and get 59 s.
+
+    #2 NGC 7331
+      Would have to unwind: the short turn of +60.9° would have the cables past 270.0° by 23:13:57.
+      Blocked at 23:16:09: it's at altitude 1.5°, behind the 16.5° skyline at azimuth 311.2°.
+
+    #3 M31
+      Unwinds -305.9° in 316 s: the short turn of +53.9° would have the cables past 270.0° by 23:13:07.
+
+    From 23:11:00 to 23:17:16, with 23566 s left before dawn
+    60 s exposing + 316 s turning + 0 s waiting = 376 s elapsed
+    1 complete, 0 interrupted, 2 blocked; 0 late
+    """
+  expect_report(parked_at(250), rows, "--start 23:11", 1, report)
+}
+
+test "a target that meets dawn during its own unwinding says what it lost" with scenarios {
+  rows = """
+    M81,148.888,69.065,120,,
+    """
+  report = """
+    #  Target  Wait  Turn  Start  Delay  Exposed  Az  Alt   Cable  Result
+    1  M81        0     0      -      -        0   -    -  260.0°  BLOCKED
+
+    #1 M81
+      Would have to unwind: the short turn of +79.3° would have the cables past 270.0° by 05:47:30.
+      Blocked: dawn comes before it can start.
+      Without that unwinding, it would start at 05:47:30 and get 120 s.
+
+    From 05:46:00 to 05:46:00, with 242 s left before dawn
+    0 s exposing + 0 s turning + 0 s waiting = 0 s elapsed
+    0 complete, 0 interrupted, 1 blocked; 0 late
+    """
+  expect_report(parked_at(260), rows, "--start 05:46", 1, report)
+}
