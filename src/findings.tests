@@ -59,3 +59,31 @@ test "without its delay, a target that would start exactly at start_by is on tim
   expect cost_of_delay(ten_hours, observe(hanle(), ten_hours, from, target), delay, "#7 M1")
     == "Without the unwinding for #7 M1, it would start at 00:00:09 and be on time."
 }
+
+type Bearing = Int where 0 <= it < 360
+type Declination = Int where -30 <= it <= 90
+type Seconds = Int where 1 <= it <= 600
+
+test "a row that would have to unwind says just what a mount with longer cables gets" (
+  right_ascension: Bearing,
+  declination: Declination,
+  seconds: Seconds,
+  until_dawn: Seconds,
+) {
+  star = Coordinates { right_ascension: F64(right_ascension), declination: F64(declination) }
+  target = Target { name: "x", star, seconds }
+  pointing = Pointing { winding: each(-270_000, 270_000), altitude: 40_000 }
+  from = State { at: ten_hours.dawn - until_dawn, pointing }
+  sentences = describe(hanle(), ten_hours, observe(hanle(), ten_hours, from, target))
+
+  var roomy = hanle()
+  roomy.mount.azimuth = Axis { min: -900_000, max: 900_000, speed: 1000 }
+  free = observe(roomy, ten_hours, from, target).exposure
+  if sentences.any(sentence => sentence.starts_with("Would have")) and free.seconds() > 0 {
+    start = ten_hours.clock(free.start)
+    expect sentences[2..]
+      == ["Without that unwinding, it would start at {start} and get {free.seconds()} s."]
+  } else {
+    expect not sentences.any(sentence => sentence.starts_with("Without"))
+  }
+}

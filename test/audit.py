@@ -42,6 +42,7 @@ CAUSES = {
 }
 COSTS = ["be on time", "still be", "s more", "unwindings up to"]
 PAUSES = ["tracks", "tracks, blocked", "stands", "stands, blocked"]
+LOSSES = ["lost to its unwinding", "hidden anyway"]
 
 seen = Counter()  # How often each kind of case came up.
 
@@ -379,6 +380,24 @@ def audit_choice(site, night, state, target, row, finding):
         assert min(visit.seconds for visit in expected) == 0, expected
 
 
+def audit_own_loss(site, night, state, target, finding):
+    """Checks that a blocked target says what its own unwinding cost it, and that no other does."""
+    loss = re.search(
+        r"Blocked.*\n  Without that unwinding, it would start at (.{8}) and get (\d+) s\.$", finding, re.M
+    )
+    assert finding.count("that unwinding") == bool(loss)
+    if "Would have to unwind" not in finding:
+        assert not loss
+        return
+
+    expected = [attempt(site, night, state, target, 0, lean, NO_CABLES)[0] for lean in (1, -1)]
+    if loss:
+        assert int(loss[2]) > 0 and is_expected(site.time(loss[1]), int(loss[2]), expected), expected
+    else:
+        assert min(visit.seconds for visit in expected) == 0, expected
+    seen["lost to its unwinding" if loss else "hidden anyway"] += 1
+
+
 def audit_delay(site, night, lead, state, end, target, row, finding):
     """Checks the Delay column and what's said of it, against a night that unwinds at no cost.
 
@@ -386,7 +405,7 @@ def audit_delay(site, night, lead, state, end, target, row, finding):
     Returns its lead after this target, which takes the real night from `state` to `end`.
     """
     exposed, is_blocked, unwinds = int(row.exposed), row.outcome == "BLOCKED", "Unwinds" in finding
-    cost = re.search(r"Without .* start at (.{8}) and .*?(?:get (\d+) s more)?\.$", finding)
+    cost = re.search(r"Without the .* start at (.{8}) and .*?(?:get (\d+) s more)?\.$", finding)
     assert (row.delay == "-") == is_blocked
     is_delayed = cost or row.delay not in ("-", "0")
     if not lead:
@@ -475,6 +494,7 @@ def audit(seed, count):
             end = audit_visit(site, night, state, target, row, finding)
             if int(row.number) <= 2000:  # The model is too slow for the rest of a catalog.
                 audit_choice(site, night, state, target, row, finding)
+                audit_own_loss(site, night, state, target, finding)
                 if "Unwinds" in finding:
                     ahead, turns, _ = lead or Lead(state, 0, None)
                     lead = Lead(ahead, turns + 1, row.number)
@@ -511,5 +531,6 @@ if __name__ == "__main__":
 
     # An audit that no longer reached one of these would pass without checking it.
     assert seen["rows"] > 100_000
-    for case in [*CAUSES, *COSTS, *PAUSES, "no night", "wait", "LATE", "INTERRUPTED", "unwinds", "delay ends"]:
+    others = ["no night", "wait", "LATE", "INTERRUPTED", "unwinds", "delay ends"]
+    for case in [*CAUSES, *COSTS, *PAUSES, *LOSSES, *others]:
         assert seen[case], f"no case of {case} came up"
