@@ -25,6 +25,7 @@ None.
 - In any other wait, the mount stands still, and then turns just in time.
 - A target that's exactly on the skyline is hidden. The mount may be exactly at a limit.
 - A target is late if it starts after its `start_by`, and is still observed. One with no `start_by` is never late, but its delay is still shown. An unwinding turn that harms no target is reported, but the list passes.
+- A row that would have to unwind, and is blocked, is also tried by the short turn from the same time and position, as if the cables had no limits. If that would get a second or more, its start and length come straight after the "Blocked" sentence, and before any sentence about an earlier row's unwinding. This changes nothing else in the report.
 - A delay is measured against the same night with its unwinding turns as quick as the short ones. That night has cables too, so an unwinding that only it would need takes its full time. The delay ends at the first target for which that night is no further ahead, or gets less time. A target that both nights skip doesn't end it, and nor does one that the delay blocks.
 - That quicker night tracks by the same rule, within the real cable limits. So where the cables rule out tracking, it too stands still, and its quick turn has to settle.
 - At each unwinding, the earlier ones are only counted if they add to what it costs. Otherwise the delay is measured from this one alone.

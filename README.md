@@ -32,6 +32,13 @@ Delay is measured against a quicker night that has cables too. It can therefore 
 
 The short way is judged by where the target stands before the turn. A target can move on during the turn, as it does near the zenith, so the "short" turn can exceed 180°, and can even be longer than the unwinding that's taken in its place.
 
+A target can also be lost to its own unwinding, if it sets or meets dawn during the long turn. A change of order might save it, so the report says what the short turn would have got. A target that's hidden anyway has no such line.
+
+    #1 M81
+      Would have to unwind: the short turn of +79.3° would have the cables past 270.0° by 05:47:30.
+      Blocked: dawn comes before it can start.
+      Without that unwinding, it would start at 05:47:30 and get 120 s.
+
 ## The observing list
 This is a CSV file with a header, and a row for each exposure in the order to take them.
 

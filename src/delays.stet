@@ -6,7 +6,7 @@ import ./angles
 import ./exposure { clears_skyline }
 import ./night { Night }
 import ./schedule { Schedule }
-import ./site { Site }
+import ./site { Site, without_cable_limits }
 import ./sky { Instant }
 import ./tracking { Tracker }
 import ./visit { State, Target, Visit, observe }
@@ -108,12 +108,6 @@ fn is_better(sooner: Visit, actual: Visit) -> Bool {
   starts_sooner = sooner.exposure.start < actual.exposure.start
   if gain > 0 { return starts_sooner or sooner.from.at < actual.from.at }
   gain == 0 and not actual.is_skipped() and starts_sooner
-}
-
-fn without_cable_limits(take site: Site) -> Site {
-  site.mount.azimuth.min = Int.min_value()
-  site.mount.azimuth.max = Int.max_value()
-  site
 }
 
 // Adds whole turns to a winding, to bring it nearest to the real mount's.

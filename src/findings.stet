@@ -12,6 +12,13 @@ pub fn describe(site: Site, night: Night, visit: Visit) -> List<Text> {
   var sentences = List<Text>()
   if visit.unwinding is some(unwinding) { sentences.push(unwound(site, night, visit, unwinding)) }
   if visit.exposure.stop is some(stop) { sentences.push(stopped(site, night, visit, stop)) }
+  if visit.lost_to_unwinding(site, night) is some(lost) {
+    sentences.push(
+      "Without that unwinding, it would start at {night.clock(lost.exposure.start)} "
+        + "and get {lost.exposure.seconds()} s."
+    )
+  }
+
   if visit.target.start_by is some(deadline) and visit.seconds_late() > 0 {
     sentences.push("Late: it starts {visit.seconds_late()} s after {night.clock(deadline)}.")
   }

@@ -38,6 +38,7 @@ test "a target that would set during the unwinding shows both causes" {
   expect findings(hanle(), hamal, midnight + 4800) == [
     "Would have to unwind: the short turn of +111.6° would have the cables past 270.0° by 01:21:57.",
     "Blocked at 01:24:14: it's at altitude 9.8°, behind the 10.0° skyline at azimuth 291.8°.",
+    "Without that unwinding, it would start at 01:21:57 and get 68 s.",
   ]
 }
 

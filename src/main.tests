@@ -244,3 +244,24 @@ test "a target that meets dawn during its own unwinding says what it lost" with 
     """
   expect_report(parked_at(260), rows, "--start 05:46", 1, report)
 }
+
+test "what a target's own unwinding cost comes before what an earlier one did" with scenarios {
+  findings = """
+      Blocked: dawn comes before it can start.
+      Without that unwinding, it would start at 05:49:43 and get 19 s.
+      Without the unwinding for #1 M44, it would start at 05:49:47 and get 15 s more.
+    """
+  with_tool(() => {
+    write_file("site", parked_at(260))
+    write_file(
+      "list",
+      """
+        name,ra,dec,exposure
+        M44,130.1,19.667,60
+        M5,229.638,2.081,60
+        M13,250.423,36.461,60
+        """,
+    )
+    expect run_command("{tonight} --start 05:38").stdout.contains(findings)
+  })
+}

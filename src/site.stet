@@ -13,3 +13,9 @@ pub data Site {
   mount: Mount,
   skyline: Skyline,
 }
+
+pub fn without_cable_limits(take site: Site) -> Site {
+  site.mount.azimuth.min = Int.min_value()
+  site.mount.azimuth.max = Int.max_value()
+  site
+}

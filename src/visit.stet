@@ -4,7 +4,7 @@ import ./chase { chase_of }
 import ./exposure { Exposure, Stop, expose, faces, is_within }
 import ./mount { Pointing }
 import ./night { Night }
-import ./site { Site }
+import ./site { Site, without_cable_limits }
 import ./sky { Coordinates, Instant }
 
 pub type ExposureSeconds = Int where it >= 1
@@ -199,6 +199,14 @@ pub fn observe(site: Site, night: Night, from: State, target: Target) -> Visit {
   }
 
   best
+}
+
+// If the target is blocked after an unwinding, this is its visit by the short turn, as if the
+// cables had no limits. It's none if that would get no second either.
+pub fn Visit.lost_to_unwinding(self, site: Site, night: Night) -> Visit? {
+  if @unwinding is none or not @is_skipped() { return none }
+  short = attempt(without_cable_limits(site), night, @from, @target, 0)
+  if short.is_skipped() { none } else { short }
 }
 
 // The exposure's stop, if the mount would be past its cable limit there.
