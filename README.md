@@ -73,17 +73,19 @@ These are proved for every site and list:
 - **The night.** The Sun is below `dark_below` from dusk to dawn, and the night couldn't begin a second sooner or end a second later within the 24 hours from noon. There's said to be no night only if every second of those is light.
 - **The skyline.** A target counts as hidden exactly when it isn't above the straight line between the nearest surveyed points on its two sides, across north too. A survey is turned down only if it's empty or has two heights at one azimuth.
 - **Exposures.** At each sample the target is above the skyline, the time is from dusk to dawn, and the mount faces the target from within its cable and altitude limits. Tracking never needs more than the mount's speed.
-- **Turns.** Each one begins and ends within the limits, and has time to move and to settle. An exposure starts at the first second at which it's allowed to and the mount can have settled. The only waits are for dusk and `not_before`, and a turn after a wait is no longer than it needs to be.
-- **The way to turn.** The mount goes the short way unless that would overwind. Then none of the ways within two laps of it would expose for longer, and the cables are said to block a target only if all of those would overwind.
+- **Tracking through a wait.** The mount tracks exactly when the row waits for the latest star that got any exposure, the mount can follow it at every second, and the exposure wouldn't then overwind. It stays within its cable limits, altitude limits and speeds. There's no turn, and the exposure starts or is blocked at `not_before`, with the winding that the tracking led to. Whether two rows have the same coordinates is only tested.
+- **Turns.** Each one begins and ends within the limits, and has time to move and to settle. Unless its wait is tracked, an exposure starts at the first second at which it's allowed to and the mount can have settled. The only waits are for dusk and `not_before`, and a turn after a wait is no longer than it needs to be.
+- **The way to turn.** When the mount turns, it goes the short way unless that would overwind. Then none of the ways within two laps of it would expose for longer, and the cables are said to block a target only if all of those would overwind.
+- **A target lost to its own unwinding.** It's found exactly when the row would have to unwind and is blocked, and the short turn from the same time and position would get a second or more with no cable limits. The start and length are that exposure's, which keeps all the other rules for turns and exposures.
 - **Winding and time.** The winding never jumps or resets, and each target starts from the time and winding at which the one before it ended. Exposures, turns and waits add up exactly to the elapsed time.
 - **Each target** is accounted for, in order. It gets its whole exposure, or the obstacle that's named really is there at the second where it stops, on the lap that the mount was following. It's late by just as long as it starts after `start_by`. The list passes exactly when every exposure is whole and on time.
 - **Delays.** The turn that a delay names is the latest one that really unwound. The exposure that the target would have had is longer, or as long and sooner, and is in the dark, above the skyline and no earlier than `not_before`.
 
 These are only tested:
 - The positions of the stars and the Sun, and the time of the Sun's noon. The tests use the worked examples in Meeus's *Astronomical Algorithms*, and a second model of the sky in test/second_sky.py. Positions should be good to about 0.02° in this century, apart from refraction and proper motion, which are left out.
-- That every delay is found, how long it is, how many unwindings it counts, and that the mount could have made the sooner exposure. Random nights are compared with a mount that has no cables.
+- That every delay is found, how long it is, how many unwindings it counts, that the quicker night tracks by the same rule, and that the mount could have made the sooner exposure. Random nights are compared with a mount that has no cables.
 - Reading the two files and `--start`, printing the report, and the exit code.
 
-test/audit.py runs the built program at random sites, and checks its reports against its own model of the sky and the telescope. That includes dusk and dawn, each turn, start and stop, lateness, and the Delay column.
+test/audit.py runs the built program at random sites, and checks its reports against its own model of the sky and the telescope. That includes dusk and dawn, each turn, tracked wait, start and stop, lateness, the Delay column, and what a target's own unwinding cost it.
 
 These are checked at run time, where a failure stops the program with a panic: that no number overflows, and that each angle is finite.

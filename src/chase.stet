@@ -1,6 +1,8 @@
-// Says when a mount can have caught a moving star. Only claims use this, and it shares no code with
-// the visits that it judges.
+// Says when a mount can have caught a moving star, and how long it can follow one. Only claims use
+// this, and it shares no code with the visits that it judges.
 import ./angles { Direction, full_turn, nearest_winding }
+import ./exposure { is_within }
+import ./mount { Pointing }
 import ./night { Night }
 import ./site { Site }
 import ./sky { Coordinates, Instant }
@@ -27,7 +29,7 @@ pub spec fn Chase.goes_on_until(self, end: Instant, dawn: Instant) -> Bool {
 spec fn Chase.can_settle_by(self, at: Instant) -> Bool {
   @site.mount.can_turn(
     @winding(at) - @from.pointing.winding,
-    @seen(at).altitude - @from.pointing.altitude,
+    seen(@site, @star, at).altitude - @from.pointing.altitude,
     at - @from.at,
   )
 }
@@ -36,15 +38,53 @@ spec fn Chase.can_settle_by(self, at: Instant) -> Bool {
 pub spec fn Chase.winding(self, at: Instant) -> Int {
   decreases at - @ready
 
-  if at > @ready { return nearest_winding(@winding(at - 1), @seen(at).azimuth) }
-  nearest_winding(@from.pointing.winding, @seen(at).azimuth) + @laps * full_turn
+  if at > @ready {
+    return nearest_winding(@winding(at - 1), seen(@site, @star, at).azimuth)
+  }
+
+  nearest_winding(@from.pointing.winding, seen(@site, @star, at).azimuth) + @laps * full_turn
+}
+
+// A mount that points at `first` at `start`, and follows the star from then on.
+pub spec data Pursuit { site: Site, star: Coordinates, start: Instant, first: Pointing }
+
+pub spec fn pursuit_of(site: Site, star: Coordinates, from: State) -> Pursuit {
+  Pursuit { site, star, start: from.at, first: from.pointing }
+}
+
+pub spec fn Pursuit.can_follow_until(self, end: Instant) -> Bool {
+  every at in @start + 1..=end { @can_follow_at(at) }
+}
+
+// The mount is within its limits, and hasn't had to move too fast since the second before.
+pub spec fn Pursuit.can_follow_at(self, at: Instant) -> Bool {
+  is_within(@site.mount.azimuth, @winding(at))
+    and is_within(@site.mount.altitude, @altitude(at))
+    and (@winding(at) - @winding(at - 1)).abs() <= @site.mount.azimuth.speed
+    and (@altitude(at) - @altitude(at - 1)).abs() <= @site.mount.altitude.speed
+}
+
+pub spec fn Pursuit.points_at(self, at: Instant, pointing: Pointing) -> Bool {
+  pointing.winding == @winding(at) and pointing.altitude == @altitude(at)
+}
+
+// Each second's winding is the nearest to the last one's, so it never jumps or resets.
+spec fn Pursuit.winding(self, at: Instant) -> Int {
+  decreases at - @start
+
+  if at <= @start { return @first.winding }
+  nearest_winding(@winding(at - 1), seen(@site, @star, at).azimuth)
+}
+
+spec fn Pursuit.altitude(self, at: Instant) -> Int {
+  if at <= @start { @first.altitude } else { seen(@site, @star, at).altitude }
 }
 
 // A spec needs a value even at a time so remote that the star's position can't be worked out.
-spec fn Chase.seen(self, at: Instant) -> Direction {
+spec fn seen(site: Site, star: Coordinates, at: Instant) -> Direction {
   if Int.min_value() <= at <= Int.max_value()
-      and sky.star_direction(@site.place, @star, at) returns _ {
-    sky.star_direction(@site.place, @star, at)
+      and sky.star_direction(site.place, star, at) returns _ {
+    sky.star_direction(site.place, star, at)
   } else {
     Direction { azimuth: 0, altitude: 0 }
   }

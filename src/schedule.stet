@@ -3,7 +3,7 @@ import ./exposure { is_within }
 import ./night { Night }
 import ./site { Site }
 import ./sky { Instant }
-import ./tracking { Tracker }
+import ./tracking { Tracker, should_track }
 import ./visit { State, Target, Visit, observe }
 
 pub type Schedule {
@@ -13,9 +13,9 @@ pub type Schedule {
 }
   // Each visit begins at the very time and winding at which the one before it ended.
   claim every i, visit in @visits {
-    visit.from == if i == 0 { @start } else { @visits[i - 1].end() }
+    identical(visit.from, if i == 0 { @start } else { @visits[i - 1].end() })
   }
-  claim @end == if @visits.last() is some(last) { last.end() } else { @start }
+  claim identical(@end, if @visits.last() is some(last) { last.end() } else { @start })
   // Exposures, turns and waits add up to the elapsed time.
   claim @end.at - @start.at
     == @visits.sum(visit => visit.exposure.seconds())
@@ -27,11 +27,14 @@ pub data Totals { exposing: Int, turning: Int, waiting: Int, elapsed: Int }
 
 // The mount is parked until `start`.
 pub fn follow(site: Site, night: Night, start: Instant, targets: [Target]) -> Schedule {
-  claim result.start == State { at: start, pointing: site.mount.parked }
+  claim identical(result.start, State { at: start, pointing: site.mount.parked, star: none })
   claim result.visits.size == targets.size
   claim every i, visit in result.visits { identical(visit.target, targets[i]) }
   claim every visit in result.visits { visit.is_sound(site, night) }
-  claim every visit in result.visits { visit.goes_best_way(site, night) }
+  claim every visit in result.visits { visit.is_tracked or visit.goes_best_way(site, night) }
+  claim every visit in result.visits {
+    visit.is_tracked == should_track(site, night, visit.from, visit.target)
+  }
 
   // A turn begins within the mount's limits, as well as ending there, so it stays within them.
   claim every visit in result.visits { is_within_limits(site, visit.from) }
@@ -40,7 +43,8 @@ pub fn follow(site: Site, night: Night, start: Instant, targets: [Target]) -> Sc
   var schedule = Schedule { start: parked, visits: [], end: parked }
   var tracker = Tracker(site)
   for done, target in targets {
-    invariant schedule.start == parked and schedule.visits.size == done
+    invariant identical(schedule.start, parked) and schedule.visits.size == done
+    invariant identical(tracker.site, site)
 
     from = schedule.end
     visit = tracker.keep_tracking(night, from, target) else observe(site, night, from, target)
@@ -56,8 +60,8 @@ spec fn is_within_limits(site: Site, state: State) -> Bool {
 }
 
 fn Schedule.add(edit self, take visit: Visit) {
-  proved require visit.from == @end and visit.adds_up()
-  claim @start == old @start and identical(@visits, old @visits + [old visit])
+  proved require identical(visit.from, @end) and visit.adds_up()
+  claim identical(@start, old @start) and identical(@visits, old @visits + [old visit])
 
   @end = visit.end()
   @visits.push(visit)

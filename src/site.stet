@@ -15,6 +15,14 @@ pub data Site {
 }
 
 pub fn without_cable_limits(take site: Site) -> Site {
+  claim result.mount.azimuth.min == Int.min_value() and result.mount.azimuth.max == Int.max_value()
+
+  // The sky, the speeds and the other limits stay as they were.
+  claim identical((result.place, result.skyline), ((old site).place, (old site).skyline))
+  claim result.mount.altitude == (old site).mount.altitude
+  claim result.mount.azimuth.speed == (old site).mount.azimuth.speed
+  claim result.mount.settle_seconds == (old site).mount.settle_seconds
+
   site.mount.azimuth.min = Int.min_value()
   site.mount.azimuth.max = Int.max_value()
   site

@@ -1,6 +1,6 @@
 // What the telescope does about one target: it waits if it has to, turns, and exposes.
 import ./angles { full_turn }
-import ./chase { chase_of }
+import ./chase { chase_of, pursuit_of }
 import ./exposure { Exposure, Stop, expose, faces, is_within }
 import ./mount { Pointing }
 import ./night { Night }
@@ -17,7 +17,7 @@ pub data Target {
   start_by: Instant? = none,
 }
 
-fn Target.earliest_start(self, night: Night) -> Instant {
+pub fn Target.earliest_start(self, night: Night) -> Instant {
   max(night.dusk, @not_before else night.dusk)
 }
 
@@ -52,10 +52,11 @@ pub fn Visit.unwinds(self) -> Bool { @unwinding is not none and not @is_skipped(
 pub fn Visit.end(self) -> State {
   // The winding that's handed on is the last sample's, with all its laps.
   claim if @exposure.path.size < 2 {
-    result == @from
+    identical(result, @from)
   } else {
     result.pointing == @exposure.path.last()
       and result.at == @exposure.start + @exposure.path.size - 1
+      and identical(result.star, some(@target.star))
   }
 
   if @is_skipped() { return @from }
@@ -90,8 +91,24 @@ pub spec fn Visit.is_sound(self, site: Site, night: Night) -> Bool {
       or @exposure.start == night.dusk
       or @exposure.start == @target.not_before)
     and @adds_up()
-    and (@is_skipped() or site.mount.can_move(@from.pointing, @exposure.path[0], @turn_seconds))
-    and @is_prompt(site, night)
+    and if @is_tracked {
+      @follows_through_wait(site, night)
+    } else {
+      (@is_skipped() or site.mount.can_move(@from.pointing, @exposure.path[0], @turn_seconds))
+        and @is_prompt(site, night)
+    }
+}
+
+// There's no turn. The mount follows the star until `not_before`, within its limits and speeds, and
+// the exposure starts or is found to be blocked just then, at the winding that this led to.
+spec fn Visit.follows_through_wait(self, site: Site, night: Night) -> Bool {
+  aim = @exposure.aim() else return false
+  pursuit = pursuit_of(site, @target.star, @from)
+  @exposure.start == max(night.dusk, @target.not_before else night.dusk)
+    and pursuit.can_follow_until(@exposure.start)
+    and pursuit.points_at(@exposure.start, aim)
+    and @turn_seconds == 0
+    and @unwinding is none
 }
 
 // The exposure starts, or is found to be blocked, as soon as the mount can have settled on the
@@ -169,8 +186,10 @@ spec fn Visit.is_no_worse_than(self, other: Visit, site: Site, short_rotation: I
 // The visit of a mount that stands still for any wait. It turns the short way, unless that would
 // overwind the cables and another way exposes for longer.
 pub fn observe(site: Site, night: Night, from: State, target: Target) -> Visit {
-  claim result.from == from and identical(result.target, target) and result.is_sound(site, night)
-  claim result.goes_best_way(site, night)
+  claim identical(result.from, from)
+    and identical(result.target, target)
+    and result.is_sound(site, night)
+  claim not result.is_tracked and result.goes_best_way(site, night)
 
   var best = attempt(site, night, from, target, 0)
   overwound = best.overwound(site) else return best
@@ -184,7 +203,10 @@ pub fn observe(site: Site, night: Night, from: State, target: Target) -> Visit {
   spec short = best
   prove short_rotation == short.turn_needed() and short.overwinds(site)
   for tried, laps in ways {
-    invariant best.from == from and identical(best.target, target) and best.is_sound(site, night)
+    invariant identical(best.from, from)
+      and identical(best.target, target)
+      and best.is_sound(site, night)
+    invariant not best.is_tracked
     invariant best.reports_avoiding(short) and best.is_no_worse_than(short, site, short_rotation)
     invariant best.laps == 0 or any i in 0..tried { ways[i] == best.laps }
     invariant every i in 0..tried {
@@ -204,6 +226,19 @@ pub fn observe(site: Site, night: Night, from: State, target: Target) -> Visit {
 // If the target is blocked after an unwinding, this is its visit by the short turn, as if the
 // cables had no limits. It's none if that would get no second either.
 pub fn Visit.lost_to_unwinding(self, site: Site, night: Night) -> Visit? {
+  // The mount could really have made this exposure, but for its cables.
+  claim if result is some(lost) {
+    identical((lost.from, lost.target), (@from, @target))
+      and lost.laps == 0
+      and not lost.is_tracked
+      and lost.is_sound(without_cable_limits(site), night)
+  }
+
+  claim (result is not none)
+    == (@unwinding is not none
+      and @exposure.path.size < 2
+      and attempt(without_cable_limits(site), night, @from, @target, 0).exposure.path.size >= 2)
+
   if @unwinding is none or not @is_skipped() { return none }
   short = attempt(without_cable_limits(site), night, @from, @target, 0)
   if short.is_skipped() { none } else { short }
@@ -226,8 +261,10 @@ fn Visit.is_better_than(self, other: Visit, site: Site) -> Bool {
 
 // The visit whose turn is `laps` full turns clockwise of the shortest.
 fn attempt(site: Site, night: Night, from: State, target: Target, laps: Int) -> Visit {
-  claim result.laps == laps and result.unwinding is none
-  claim result.from == from and identical(result.target, target) and result.is_sound(site, night)
+  claim result.laps == laps and result.unwinding is none and not result.is_tracked
+  claim identical(result.from, from)
+    and identical(result.target, target)
+    and result.is_sound(site, night)
 
   arrival = catch_up(site, night, from, target, laps)
   exposure = expose(site, night.dawn, target.star, arrival.at, arrival.pointing, target.seconds)
