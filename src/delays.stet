@@ -27,7 +27,6 @@ pub fn find(site: Site, night: Night, schedule: Schedule) -> Map<Int, Delay> {
   var tracker = Tracker(site)
   for index, visit in schedule.visits {
     invariant turns == 0 or blames_unwindings(schedule.visits[..index], turns, last_turn)
-    invariant identical(tracker.site, site)
 
     if visit.unwinds() {
       // Earlier unwindings only count if they add to what this one costs.

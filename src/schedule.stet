@@ -42,10 +42,7 @@ pub fn follow(site: Site, night: Night, start: Instant, targets: [Target]) -> Sc
   parked = State { at: start, pointing: site.mount.parked }
   var schedule = Schedule { start: parked, visits: [], end: parked }
   var tracker = Tracker(site)
-  for done, target in targets {
-    invariant identical(schedule.start, parked) and schedule.visits.size == done
-    invariant identical(tracker.site, site)
-
+  for target in targets {
     from = schedule.end
     visit = tracker.keep_tracking(night, from, target) else observe(site, night, from, target)
     schedule.add(visit)

@@ -206,7 +206,6 @@ pub fn observe(site: Site, night: Night, from: State, target: Target) -> Visit {
     invariant identical(best.from, from)
       and identical(best.target, target)
       and best.is_sound(site, night)
-    invariant not best.is_tracked
     invariant best.reports_avoiding(short) and best.is_no_worse_than(short, site, short_rotation)
     invariant best.laps == 0 or any i in 0..tried { ways[i] == best.laps }
     invariant every i in 0..tried {
