@@ -10,6 +10,10 @@ None.
 4. The mount never passes its cable or altitude limits, or moves faster than it can, whether it's turning, exposing or tracking through a wait.
 5. Exposures, turns and waits add up exactly to the night's elapsed time, in whole seconds.
 6. Every target is accounted for, in order. It gets its whole exposure, or I'm told what stopped it.
+7. A repaired list passes when it's checked with the same site, date and start, with the very report that I was shown.
+8. Every row is in the repaired list exactly once, or is named as left out. Nothing in a row changes, except that it may get a later `not_before`.
+9. Repairing a list that already passes keeps its order and its times.
+10. No refusal changes a file or leaves one behind.
 
 ## Other rules
 - The telescope keeps to the list's order. It skips a hidden target without turning or losing time, and never waits for it to rise or comes back to it. An exposure that meets an obstacle stops there, and isn't resumed.
@@ -35,3 +39,9 @@ None.
 - Angles and speeds are rounded to a thousandth of a degree, apart from `ra` and `dec`. Two of those have the same value if they're within a trillionth of a degree.
 - An unknown column or field is refused, and so is a `start_by` that's earlier than its `not_before`.
 - A quoted cell may have several lines, but not with as many commas as a row and a bare whole number between them. That's refused, since it's how two stray quotes, such as ditto marks, would hide a target.
+- A repair numbers the rows as the report does, so a spreadsheet's empty rows aren't counted, even toward the limit of 500. They aren't copied to the new list.
+- A row that's being put back gets one try at each place. If it's good there as written, or at the earliest minute that makes it good, but spoils another row, no later minute is tried at that place.
+- The 30° is only asked of a row while it's being put back. A row that's put back after it may move it lower.
+- A star that's clear for just one sampled second has a stretch of 0 s. A row whose `not_before` is after dawn is never clear from that time on.
+- The new list keeps the old one's header text, byte-order mark and kind of line ending. Cells are only quoted where they have to be.
+- If a repair's report can't be written, the exit code is 2 and the new list is removed, since nothing would name the rows that were left out.
