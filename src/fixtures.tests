@@ -1,4 +1,5 @@
 // An observatory and a night for the tests to share.
+import random
 import ./angles { Direction }
 import ./mount { Axis, Mount, Pointing }
 import ./night { Night }
@@ -40,3 +41,45 @@ pub const hamal = Coordinates { right_ascension: 31.7934, declination: 23.4624 }
 pub const regulus = Coordinates { right_ascension: 152.0930, declination: 11.9672 }
 pub const dubhe = Coordinates { right_ascension: 165.9320, declination: 61.7510 }
 pub const castor = Coordinates { right_ascension: 113.6495, declination: 31.8883 }
+
+// Hanle with a random mount and skyline. The mount may be slow, or have little cable or plenty.
+pub fn random_site(edit rng: random.Rng) -> Site {
+  var site = hanle()
+  low = -1000 * one_of(edit rng, [0, 85, 270, 360, 900])
+  high = 1000 * one_of(edit rng, [90, 185, 275, 360, 900])
+  site.mount = Mount {
+    azimuth: Axis { min: low, max: high, speed: one_of(edit rng, [30, 300, 1000, 3000, 3000]) },
+    altitude: Axis {
+      min: one_of(edit rng, [0, 0, 29_000]),
+      max: one_of(edit rng, [88_000, 90_000, 90_000]),
+      speed: one_of(edit rng, [200, 2000]),
+    },
+    settle_seconds: one_of(edit rng, [0, 5, 90]),
+    parked: Pointing {
+      winding: one_of(edit rng, [low, high, low + rng.below(high - low)]),
+      altitude: 80_000,
+    },
+  }
+
+  var survey = List<Direction>()
+  for azimuth in 0..360_000 by one_of(edit rng, [1500, 30_000, 360_000]) {
+    survey.push(Direction { azimuth, altitude: rng.below(35_000) })
+  }
+
+  site.skyline = Skyline(survey)
+  site
+}
+
+// A star that's likely to meet some limit in the half hour after midnight: it passes the zenith,
+// crosses north, or stands near 30 degrees in the east or the west. Or else it could be anywhere.
+pub fn random_star(edit rng: random.Rng) -> Coordinates {
+  (ra, dec) = one_of(
+    edit rng,
+    [(104.0, 32.8), (104.0, 60.0), (172.0, 15.0), (40.0, 20.0), (360.0 * rng.float(), 50.0)],
+  )
+  Coordinates { right_ascension: ra + 6.0 * rng.float(), declination: dec + rng.float() - 0.5 }
+}
+
+pub fn one_of<T: Copy>(edit rng: random.Rng, choices: [T]) -> T { choices[rng.below(choices.size)] }
+
+pub const half_hour = Night { ..ten_hours, dusk: midnight + 7, dawn: midnight + 1807 }
