@@ -3,7 +3,7 @@ import time
 import ./angles { Altitude }
 import ./sky { Instant, Place }
 
-const minute = 60
+pub const minute = 60
 const hour = 60 * minute
 const day = 24 * hour
 
@@ -101,6 +101,13 @@ pub fn Night.instant(self, shown: time.TimeOfDay) -> Instant {
   claim (result + @utc_offset).floor_mod(day) == shown.ms_since_midnight() / 1000
 
   @noon + (shown.ms_since_midnight() / 1000 - @utc_offset - @noon).floor_mod(day)
+}
+
+// The first time after `at` at which the clock shows a whole minute.
+pub fn Night.next_minute(self, at: Instant) -> Instant {
+  claim at < result <= at + minute and (result + @utc_offset) % minute == 0
+
+  at + minute - (at + @utc_offset).floor_mod(minute)
 }
 
 // What the clock shows, as HH:MM:SS.

@@ -3,7 +3,7 @@ import parallel
 import ./course { Course }
 import ./forecast
 import ./mount { Mount }
-import ./night { Night }
+import ./night { Night, minute }
 import ./schedule
 import ./site { Site }
 import ./sky { Instant }
@@ -29,8 +29,12 @@ pub fn plan(site: Site, night: Night, start: Instant, targets: [Target]) -> Repa
     courses: parallel.map(targets, each => Course(site, night, each.star, max(start, night.dusk))),
   }
 
-  entries = planner.keep_what_works(rows)
+  var entries = planner.keep_what_works(rows)
   aside = rows.filter(entry => not entries.any(kept => kept.row == entry.row))
+  for entry in aside.sorted_by(entry => entry.target.start_by is none) {
+    planner.put_back(entry, edit entries)
+  }
+
   Repair { entries, set_aside: aside.map(entry => entry.row) }
 }
 
@@ -74,4 +78,52 @@ fn Planner.room_for(self, entry: Entry, kept: [Entry]) -> Int? {
   }
 
   place
+}
+
+// What's asked of the row that's being put back, beyond being whole and on time.
+type Demand = stays_high | nothing_more
+
+// The row is left out if no place serves.
+fn Planner.put_back(self, entry: Entry, edit entries: List<Entry>) {
+  states = @states(entries)
+  for demand in [Demand.stays_high, Demand.nothing_more] {
+    for place in reverse 0..states.size {
+      (fitted, end) = @fit(states[place], entry, demand) else continue
+      if @are_good(end, entries[place..]) {
+        entries.insert(place, fitted)
+        return
+      }
+    }
+  }
+}
+
+// The row as it's written if that's good, and otherwise with the earliest `not_before` that makes
+// it so. It comes with how it leaves the telescope.
+fn Planner.fit(self, from: State, take entry: Entry, demand: Demand) -> (Entry, State)? {
+  if @demanded_end(from, entry, demand) is some(end) { return (entry, end) }
+
+  // A minute that's no later than the row could start anyway would change nothing.
+  first = @night.next_minute(max(from.at, entry.target.earliest_start(@night)))
+  for at in first..=min(entry.target.start_by else @night.dawn, @night.dawn) by minute {
+    entry.target.not_before = at
+    if @demanded_end(from, entry, demand) is some(end) { return (entry, end) }
+  }
+
+  none
+}
+
+fn Planner.demanded_end(self, from: State, entry: Entry, demand: Demand) -> State? {
+  end = try @good_end(from, entry)
+  is_met = match demand {
+    :stays_high => @courses[entry.row].stays_high(end.at - entry.target.seconds, end.at)
+    :nothing_more => true
+  }
+
+  if is_met { end } else { none }
+}
+
+fn Planner.are_good(self, from: State, entries: [Entry]) -> Bool {
+  var state = from
+  for entry in entries { state = @good_end(state, entry) else return false }
+  true
 }

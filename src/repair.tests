@@ -40,7 +40,31 @@ fn Model.repair(self, targets: [Target]) -> Repair {
   }
 
   aside.sort_by(entry => entry.row)
+  for entry in aside.filter(has_deadline) + aside.filter(entry => not has_deadline(entry)) {
+    entries = @put_back(entries, entry, 30_000) else @put_back(entries, entry, -90_000) else entries
+  }
+
   Repair { entries, set_aside: aside.map(entry => entry.row) }
+}
+
+fn Model.put_back(self, entries: [Entry], entry: Entry, lowest: Int) -> List<Entry>? {
+  var versions: List<Entry> = [entry]
+  for at in midnight - 300..=half_hour.dawn by 60 {
+    if entry.target.not_before is some(had) and at <= had { continue }
+    versions.push(Entry { ..entry, target: Target { ..entry.target, not_before: at } })
+  }
+
+  for place in reverse 0..entries.size + 1 {
+    version = versions.first_where(version => {
+      visit = @visits(entries[..place] + [version])[place]
+      is_good(visit) and visit.exposure.path.all(pointing => pointing.altitude >= lowest)
+    }) else continue
+
+    tried = entries[..place] + [version] + entries[place..]
+    if @visits(tried).all(is_good) { return tried }
+  }
+
+  none
 }
 
 fn random_targets(edit rng: random.Rng) -> List<Target> {
@@ -84,4 +108,34 @@ test "a row that can't make room sets no other aside" {
   urgent = row(sirius, 60, midnight + 400)
   expect planned([row(regulus, 400, midnight + 200), row(regulus, 60), urgent]).set_aside == [2]
   expect planned([row(regulus, 400), row(sirius, 60, midnight + 10)]).set_aside == [1]
+}
+
+fn order_of(repair: Repair) -> List<Int> { repair.entries.map(entry => entry.row) }
+
+test "a row with a start_by is put back before one without" {
+  timed = Target { ..row(regulus, 600, midnight + 1000), not_before: midnight + 1000 }
+  targets = [timed, row(regulus, 700), row(regulus, 700, midnight + 200)]
+  expect order_of(planned(targets)) == [2, 0]
+}
+
+// It's at 30 degrees some minutes after midnight.
+const rising = Coordinates { right_ascension: 171.0, declination: 15.0 }
+
+fn altitude_of_rising(at: Instant) -> Int { sky.star_direction(hanle().place, rising, at).altitude }
+
+test "a row that's put back waits for the first minute at 30 degrees, if it has time to" {
+  last = Target { ..row(regulus, 60), not_before: half_hour.dawn - 60 }
+  held = planned([last, row(rising, 60)]).entries[0].target.not_before else panic("it has to wait")
+  expect (held - midnight) % 60 == 0
+  expect altitude_of_rising(held - 60) < 30_000 <= altitude_of_rising(held)
+
+  expect planned([last, row(rising, 1400)]).entries[0].target == row(rising, 1400)
+}
+
+test "a list that passes is left as it is, even if its stars are low" {
+  targets = [row(rising, 60), row(sirius, 60)]
+  expect altitude_of_rising(midnight + 200) < 30_000
+  expect planned(targets).entries.map(entry => entry.target) == targets
+  expect planned(targets).set_aside.is_empty()
+  expect planned([]) == Repair { entries: [], set_aside: [] }
 }
