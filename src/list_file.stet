@@ -1,4 +1,4 @@
-// Reads an observing list from CSV.
+// Reads an observing list from CSV, and writes a new one from its rows.
 import csv
 import time
 import ./night { Night }
@@ -10,6 +10,7 @@ pub data Invalid { line: Int, message: Text }
 const required_columns: List<Text> = ["name", "ra", "dec", "exposure"]
 const optional_columns: List<Text> = ["not_before", "start_by", "note"]
 const separators = ascii_set(",\n")
+const byte_order_mark = "\u{feff}"
 
 // The list's clock times are taken to be in `night`.
 pub fn parse(text: Str, night: Night) -> List<Target> {
@@ -20,12 +21,12 @@ pub fn parse(text: Str, night: Night) -> List<Target> {
 
 fn read_rows(text: Str, night: Night) -> List<Target> {
   var rows = csv.named_reader(text, ',')
-  rows.rename_columns(name => name.trim().lower_ascii())
+  rows.rename_columns(name => column_name(name))
   check_columns(rows)
 
   var targets = List<Target>()
   while rows.next() {
-    if rows.row.all(cell => cell.is_blank()) { continue }  // This is a spreadsheet's empty row.
+    if is_empty_row(rows.row) { continue }
     if rows.row.any(cell => has_swallowed_row(cell, rows.names.size)) {
       fail invalid(rows, "a quoted cell runs on into the next target's row")
     }
@@ -35,6 +36,11 @@ fn read_rows(text: Str, night: Night) -> List<Target> {
 
   targets
 }
+
+fn column_name(heading: Str) -> Text { heading.trim().lower_ascii() }
+
+// A spreadsheet writes these, and they aren't targets.
+fn is_empty_row(cells: [Text]) -> Bool { cells.all(cell => cell.is_blank()) }
 
 // An unknown column is refused, since a misspelled `start_by` would hide every late target.
 fn check_columns(header: csv.Reader) {
@@ -125,4 +131,36 @@ fn parse_sixtieths(text: Str) -> F64? {
   if not text.bytes.all(byte => byte.is_digit() or byte == '.') { return none }
   count = try text.to_float()
   if count < 60.0 { count / 60.0 } else { none }
+}
+
+// The target at this index in a list, with its new `not_before` if it gets one.
+pub data Pick { row: Int, not_before: Instant? = none }
+
+// A list of just these rows of `text`, which `parse` has accepted. The other cells keep their text.
+pub fn rewrite(text: Str, night: Night, picks: [Pick]) -> Text {
+  var rows = csv.rows(text, ',') catch _ { panic("the list has been read before") }
+  var header = rows.remove(0)
+  rows.retain(cells => not is_empty_row(cells))
+
+  column = header.find_where(heading => column_name(heading) == "not_before") else header.size
+  if column == header.size and picks.any(pick => pick.not_before is not none) {
+    header.push("not_before")
+  }
+
+  line_ending: csv.LineEnding = if text.cut('\n').0.ends_with("\r") { :crlf } else { :lf }
+  var writer = csv.Writer.for_programs(',', line_ending)
+  writer.write_row(header)
+  for pick in picks {
+    var cells = copy rows[pick.row]
+    cells.grow_to(header.size, "")
+    if pick.not_before is some(at) { cells[column] = night.clock(at) }
+    writer.write_row(cells)
+  }
+
+  // Without its mark, a spreadsheet would take the file to be in some other encoding.
+  if text.starts_with(byte_order_mark) {
+    byte_order_mark + writer.take_text()
+  } else {
+    writer.take_text()
+  }
 }
