@@ -24,8 +24,8 @@ pub data Conditions {
   is_visible: Bool,    // It isn't past dawn, and the star is above the skyline.
   is_reachable: Bool,  // The star is within the mount's altitude limits.
   is_high: Bool,
-  is_too_fast: Bool,   // The mount can't keep up with the star's move since the second before.
-  lowest_lap: Int,     // The cables allow the laps from this one to `highest_lap`.
+  is_too_fast: Bool,  // The mount can't keep up with the star's move since the second before.
+  lowest_lap: Int,    // The cables allow the laps from this one to `highest_lap`.
   highest_lap: Int,
 }
 
@@ -40,17 +40,14 @@ pub fn Course.new(site: Site, night: Night, star: Coordinates, first: Instant) -
     pointing = previous.toward(seen)
     pace = site.mount.seconds_to_move(previous, pointing)
     course.pace = max(course.pace, pace)
-    course.add(
-      pointing,
-      Conditions {
-        is_visible: at <= night.dawn and not site.skyline.hides(seen),
-        is_reachable: site.mount.altitude.allows(seen.altitude),
-        is_high: seen.altitude >= high_altitude,
-        is_too_fast: pace > 1,
-        lowest_lap: (site.mount.azimuth.min - pointing.winding).ceil_div(full_turn),
-        highest_lap: (site.mount.azimuth.max - pointing.winding).floor_div(full_turn),
-      },
-    )
+    course.add(pointing, Conditions {
+      is_visible: at <= night.dawn and not site.skyline.hides(seen),
+      is_reachable: site.mount.altitude.allows(seen.altitude),
+      is_high: seen.altitude >= high_altitude,
+      is_too_fast: pace > 1,
+      lowest_lap: (site.mount.azimuth.min - pointing.winding).ceil_div(full_turn),
+      highest_lap: (site.mount.azimuth.max - pointing.winding).floor_div(full_turn),
+    })
   }
 
   course

@@ -73,10 +73,13 @@ pub fn random_site(edit rng: random.Rng) -> Site {
 // A star that's likely to meet some limit in the half hour after midnight: it passes the zenith,
 // crosses north, or stands near 30 degrees in the east or the west. Or else it could be anywhere.
 pub fn random_star(edit rng: random.Rng) -> Coordinates {
-  (ra, dec) = one_of(
-    edit rng,
-    [(104.0, 32.8), (104.0, 60.0), (172.0, 15.0), (40.0, 20.0), (360.0 * rng.float(), 50.0)],
-  )
+  (ra, dec) = one_of(edit rng, [
+    (104.0, 32.8),
+    (104.0, 60.0),
+    (172.0, 15.0),
+    (40.0, 20.0),
+    (360.0 * rng.float(), 50.0),
+  ])
   Coordinates { right_ascension: ra + 6.0 * rng.float(), declination: dec + rng.float() - 0.5 }
 }
 

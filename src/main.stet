@@ -1,32 +1,44 @@
-// nightplan SITE LIST --date DATE [--start TIME]
+// nightplan SITE LIST --date DATE [--start TIME] [--repair NEW]
 import cli
 import io
 import system
 import time
 import ./delays
-import ./list_file
+import ./list_file { Pick }
 import ./night { Night }
+import ./repair { Repair }
+import ./repair_report
 import ./report
-import ./schedule
+import ./schedule { Schedule }
+import ./site { Site }
 import ./site_file
 import ./sky { Instant }
+import ./visit { Target }
+
+const max_rows_to_repair = 500
 
 // Follows an observing list through a night, and reports blocked, interrupted and late exposures.
 // Exits with 0 if there are none, 1 if there are some, and 2 if the list couldn't be checked.
+// With --repair, it exits with 0 if every row is in the new list, and 1 if any is left out.
 data Options {
   site: cli.File,     // the observatory, its mount and its skyline, as JSON
   list: cli.File,     // the targets in order, as CSV
   date: time.Date,    // the day on which the night begins, as YYYY-MM-DD
   start: StartTime?,  // when the mount leaves its parked position, as HH:MM (default: dusk)
+  repair: cli.File?,  // write a list that passes to this new file, and report on that list
 }
 
 type StartTime = time.TimeOfDay where it.ms == 0, "must be in whole seconds"
 
 Options is cli.Cli {
-  site as "SITE", list as "LIST", date as "--date DATE", start as "--start TIME"
+  site as "SITE",
+  list as "LIST",
+  date as "--date DATE",
+  start as "--start TIME",
+  repair as "--repair NEW"
 }
 
-// The input can't be checked.
+// The input can't be checked, or the new list can't be written.
 data Refusal { message: Text }
 
 data Verdict { report: Text, is_as_planned: Bool }
@@ -38,20 +50,71 @@ fn check(options: Options) -> Verdict {
 
   tonight = night.find(site.place, options.date, site.utc_offset, site.dark_below)
     else fail Refusal { message: "it doesn't get dark at {site.name} on {options.date}" }
-  targets = list_file.parse(read(options.list), tonight) catch list_file.Invalid(e) {
+  list = read(options.list)
+  targets = list_file.parse(list, tonight) catch list_file.Invalid(e) {
     fail Refusal { message: "{options.list}: line {e.line}: {e.message}" }
   }
 
-  followed = schedule.follow(site, tonight, start_of(tonight, options.start), targets)
-  Verdict {
-    report: report.write(
-      site,
-      options.date,
-      tonight,
-      followed,
-      delays.find(site, tonight, followed),
-    ),
-    is_as_planned: followed.is_as_planned(),
+  start = start_of(tonight, options.start)
+  new_file = options.repair else {
+    followed = schedule.follow(site, tonight, start, targets)
+    report = report_on(site, options.date, tonight, followed)
+    return Verdict { report, is_as_planned: followed.is_as_planned() }
+  }
+
+  if targets.size > max_rows_to_repair {
+    fail Refusal {
+      message: "{options.list}: has {targets.size} rows, and --repair takes up to {max_rows_to_repair}",
+    }
+  }
+
+  repaired = repair.plan(site, tonight, start, targets)
+  picks = repaired.entries.map(entry => Pick {
+    row: entry.row,
+    not_before: entry.new_not_before(targets),
+  })
+
+  new_list = list_file.rewrite(list, tonight, picks)
+  followed = follow_new_list(site, tonight, start, new_list, repaired)
+  report = report_on(site, options.date, tonight, followed)
+    + "\n"
+    + repair_report.write(site, tonight, start, targets, repaired)
+  save_new(new_file.path(), new_list) catch e { fail Refusal { message: "{e.unquoted()}" } }
+  Verdict { report, is_as_planned: repaired.entries.size == targets.size }
+}
+
+fn report_on(site: Site, date: time.Date, tonight: Night, followed: Schedule) -> Text {
+  report.write(site, date, tonight, followed, delays.find(site, tonight, followed))
+}
+
+// The repair went by forecasts, so its text is read back and checked as any other list would be.
+fn follow_new_list(
+  site: Site,
+  tonight: Night,
+  start: Instant,
+  new_list: Str,
+  repaired: Repair,
+) -> Schedule {
+  targets = list_file.parse(new_list, tonight) catch _ { panic("the new list can be read") }
+  if targets != repaired.entries.map(entry => entry.target) {
+    panic("the new list has the rows that were planned")
+  }
+
+  followed = schedule.follow(site, tonight, start, targets)
+  if not followed.is_as_planned() { panic("the new list passes") }
+  followed
+}
+
+// A failure leaves no new file, and any old one as it was.
+fn save_new(path: Path, text: Str) {
+  if io.exists(path) { fail io.error(path, :exists) }
+  io.save_new(path, text) catch e {
+    // The file has its name by the time that the last sync can fail.
+    if e.reason is not :exists and io.exists(path) and io.read(path) == text.bytes {
+      io.remove(path)
+    }
+
+    fail e
   }
 }
 
@@ -75,6 +138,11 @@ fn main() -> u8 {
   }
 
   io.with_stdout(print => print(verdict.report)) catch e {
+    // Without the report, nothing would name the rows that the new list leaves out.
+    if options.repair is some(file) {
+      io.remove(file.path()) catch problem { Log.line("nightplan: {problem}") }
+    }
+
     return io.report(2, "nightplan: the report is incomplete: {e}")
   }
 

@@ -12,6 +12,11 @@ import ./visit { State, Target }
 // A row of the new list. `row` is its index in the old one.
 pub data Entry { row: Int, target: Target }
 
+// This is none unless the repair gave the row one. `targets` is the old list.
+pub fn Entry.new_not_before(self, targets: [Target]) -> Instant? {
+  if @target.not_before == targets[@row].not_before { none } else { @target.not_before }
+}
+
 // `set_aside` has the rows that weren't kept at first, in order, even if they were put back.
 pub data Repair { entries: List<Entry>, set_aside: List<Int> }
 
