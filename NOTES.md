@@ -44,4 +44,4 @@ None.
 - The 30° is only asked of a row while it's being put back. A row that's put back after it may move it lower.
 - A star that's clear for just one sampled second has a stretch of 0 s. A row whose `not_before` is after dawn is never clear from that time on.
 - The new list keeps the old one's header text, byte-order mark and kind of line ending. Cells are only quoted where they have to be.
-- If a repair's report can't be written, the exit code is 2 and the new list is removed, since nothing would name the rows that were left out.
+- If a repair's report can't be written, the exit code is 2 and the new list is removed, since nothing would name the rows that were left out. A reader that just stops early, as `head` does, leaves it in place.

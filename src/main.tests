@@ -1,5 +1,7 @@
 // These tests run the real main on a simulated machine.
-import server/scenarios { CommandResult, read_file, run_command, start_command, write_file }
+import server/scenarios {
+  CommandResult, read_file, run_command, set_disk_fault, start_command, write_file,
+}
 
 const hanle: Str = embed "../examples/hanle.json"
 const winter: Str = embed "../examples/winter.csv"
@@ -429,5 +431,70 @@ test "a repair never replaces a file" with scenarios {
   with_tool(() => {
     expect run_command("{tonight} --repair list") == refusal("list: it already exists")
     expect read_file("list") == winter
+  })
+}
+
+const notes =
+  "name,ra,dec,exposure,note\nM51,202.470,47.195,600,\"H-alpha, 2x2\"\nM42,83.822,-5.391,60,\n"
+
+const late_repair = "{repair_it} --start 01:00"
+
+test "the new list keeps its notes, and gains a not_before" with scenarios {
+  with_tool(() => {
+    write_file("list", notes)
+    expect run_command("{repair_it} --start 22:00").exit_code == 0
+    expect read_file("new")
+      == "name,ra,dec,exposure,note,not_before\nM42,83.822,-5.391,60,,\n"
+        + "M51,202.470,47.195,600,\"H-alpha, 2x2\",01:15:00\n"
+  })
+}
+
+test "a row that's left out is named as in the report, even if it's held past dawn" with scenarios {
+  with_tool(() => {
+    write_file("list", "name,ra,dec,exposure,not_before\n,,,,\n\"M\n1\",83.6,22,60,07:00\n")
+    expect run_command(late_repair).stdout
+      .ends_with("\n\nRow 1 M\u{fffd}1: left out. It's never clear from 07:00:00 on.\n")
+  })
+}
+
+test "only a repair is limited to 500 rows" with scenarios {
+  with_tool(() => {
+    rows = "name,ra,dec,exposure\n,,,\n" + "M42,83.822,-5.391,1\n".repeat(500)
+    write_file("list", rows + "M42,83.822,-5.391,1\n")
+    expect run_command("{tonight} --start 01:00").exit_code == 0
+    expect run_command(late_repair) == refusal("list: has 501 rows, and --repair takes up to 500")
+    expect read_file("new") is none
+
+    write_file("list", rows)
+    expect run_command(late_repair).exit_code == 0
+  })
+}
+
+test "a repair that's refused leaves no file behind, wherever the disk fails" with scenarios {
+  with_tool(() => {
+    write_file("list", notes)
+    set_disk_fault(each(:full, :error, :error_after(1)))
+    result = run_command(late_repair)
+    set_disk_fault(:ok)
+    expect (result.exit_code, result.stdout) == (2, "") and result.stderr.contains("new")
+    expect read_file("new") is none
+  })
+}
+
+test "a second repair leaves the first one's list, even if the disk is full" with scenarios {
+  with_tool(() => {
+    write_file("list", notes)
+    expect run_command(late_repair).exit_code == 0
+    first = read_file("new")
+    set_disk_fault(each(:ok, :full), optional: true)
+    expect run_command(late_repair) == refusal("new: it already exists")
+    expect read_file("new") == first
+  })
+}
+
+test "of two repairs that write one file at once, one is refused" with scenarios {
+  with_tool(() => {
+    write_file("list", notes)
+    scenarios.check_concurrent("{repair_it} --start 04:00", "{repair_it} --start 05:00")
   })
 }

@@ -31,6 +31,50 @@ diff "$examples/winter.txt" out
 expect_exit 1 timeout 60 "$PROGRAM" "$examples/hanle.json" series.csv --date 2027-01-08
 expect_text out '1 complete, 0 interrupted, 100000 blocked'
 
+# A list of this many stars around the pole, whose exposures would fill two nights.
+crowded_list() {
+  echo name,ra,dec,exposure
+  awk -v n="$1" 'BEGIN {
+    for (i = 0; i < n; i++) printf "star,%d,%d,%d\n", i * 137 % 360, 60 + i * 7 % 30, 80000 / n
+  }'
+}
+
+# Repairs such a list within a limit on processor time, which a busy machine doesn't eat into. The
+# new list has to pass, with the same report.
+expect_repair() {
+  crowded_list "$1" > crowded.csv
+  (
+    ulimit -t "$2"
+    expect_exit 1 "$PROGRAM" "$examples/hanle.json" crowded.csv --date 2027-01-08 \
+      --repair "new$1.csv"
+  )
+  [ $(($(grep -c 'left out' out) + $(grep -c '^star' "new$1.csv"))) = "$1" ]
+  grep -v '^Row ' out > shown
+  expect_exit 0 "$PROGRAM" "$examples/hanle.json" "new$1.csv" --date 2027-01-08
+  echo | cat out - | diff shown -
+}
+
+expect_repair 100 10
+expect_repair 500 250
+
+# A repair that's refused changes no file and leaves none behind.
+mkdir refused
+ln -s nowhere refused/link
+for new in refused refused/link refused/missing/new.csv; do
+  expect_exit 2 "$PROGRAM" "$examples/hanle.json" "$examples/winter.csv" --date 2027-01-08 \
+    --repair "$new"
+  expect_text err "$new"
+  [ ! -s out ]
+done
+
+if [ -w /dev/full ]; then
+  expect_exit 2 sh -c '"$@" > /dev/full' sh "$PROGRAM" "$examples/hanle.json" \
+    "$examples/winter.csv" --date 2027-01-08 --repair refused/new.csv
+  expect_text err 'the report is incomplete'
+fi
+
+[ "$(ls -A refused)" = link ]
+
 expect_exit 2 "$PROGRAM" "$examples/hanle.json" missing --date 2027-01-08
 expect_text err 'no such file or folder'
 
