@@ -1,5 +1,6 @@
 // A star's whole night, worked out once, so that any part of it can be looked up at little cost.
 import ./angles { Direction, degree, full_turn }
+import ./clear { Stretch }
 import ./mount { Pointing }
 import ./night { Night }
 import ./site { Site }
@@ -14,14 +15,15 @@ pub type Course {
   first: Instant,
   path: List<Pointing>,
   phases: List<Phase>,
+  unseen: List<Stretch>,   // It's behind the skyline, or it's past dawn.
   pub readonly pace: Int,  // The mount needs at most this many seconds for the star's move in one.
 }
 
-// From `first` to `last`, the conditions stay the same. A course usually has about ten phases.
+// From `first` to `last`, the conditions stay the same. A course usually has under ten phases. The
+// skyline is kept apart, since a jagged one could make thousands, and a tracked wait ignores it.
 pub data Phase { first: Instant, last: Instant, conditions: Conditions }
 
 pub data Conditions {
-  is_visible: Bool,    // It isn't past dawn, and the star is above the skyline.
   is_reachable: Bool,  // The star is within the mount's altitude limits.
   is_high: Bool,
   is_too_fast: Bool,  // The mount can't keep up with the star's move since the second before.
@@ -33,15 +35,15 @@ pub fn Conditions.allows(self, lap: Int) -> Bool { @lowest_lap <= lap <= @highes
 
 // It runs from `first` to the second after dawn, which is where a turn is given up.
 pub fn Course.new(site: Site, night: Night, star: Coordinates, first: Instant) -> Course {
-  var course = Course { first, path: [], phases: [], pace: 1 }
+  var course = Course { first, path: [], phases: [], unseen: [], pace: 1 }
   for at in first..=night.dawn + 1 {
     seen = sky.star_direction(site.place, star, at)
     previous = course.path.last() else Pointing { winding: seen.azimuth, altitude: seen.altitude }
     pointing = previous.toward(seen)
     pace = site.mount.seconds_to_move(previous, pointing)
     course.pace = max(course.pace, pace)
+    if at > night.dawn or site.skyline.hides(seen) { course.hide(at) }
     course.add(pointing, Conditions {
-      is_visible: at <= night.dawn and not site.skyline.hides(seen),
       is_reachable: site.mount.altitude.allows(seen.altitude),
       is_high: seen.altitude >= high_altitude,
       is_too_fast: pace > 1,
@@ -61,6 +63,19 @@ fn Course.add(edit self, pointing: Pointing, conditions: Conditions) {
   } else {
     @phases.push(Phase { first: at, last: at, conditions })
   }
+}
+
+fn Course.hide(edit self, at: Instant) {
+  if edit @unseen.last() is some(stretch) and stretch.last == at - 1 {
+    stretch.last = at
+  } else {
+    @unseen.push(Stretch { first: at, last: at })
+  }
+}
+
+// The first second from `at` on that's behind the skyline or past dawn.
+pub fn Course.next_unseen(self, at: Instant) -> Instant {
+  max(at, @unseen[@unseen.partition_point(stretch => stretch.last < at)].first)
 }
 
 pub fn Course.pointing(self, at: Instant, lap: Int) -> Pointing {

@@ -100,12 +100,13 @@ fn catch_up(
 
 // An exposure overwinds if the cables are past their limit where it stops, whatever stops it.
 fn Way.outcome(self, course: Course, target: Target) -> Outcome {
-  for phase in course.during(@start, @start + target.seconds) {
+  end = @start + target.seconds
+  unseen = course.next_unseen(@start)
+  for phase in course.during(@start, min(end, unseen)) {
     now = phase.conditions
     if not now.allows(@lap) { return :overwinds }
-    if not now.is_visible or not now.is_reachable { return :stops }
-    if now.is_too_fast and phase.last > @start { return :stops }
+    if not now.is_reachable or (now.is_too_fast and phase.last > @start) { return :stops }
   }
 
-  :whole
+  if unseen <= end { :stops } else { :whole }
 }
