@@ -44,6 +44,12 @@ data Refusal { message: Text }
 data Verdict { report: Text, is_as_planned: Bool }
 
 fn check(options: Options) -> Verdict {
+  // The only file that's written is a new list that was asked for, and was found to pass.
+  claim never uses files except [files.read, save_new]
+  claim before save_new(_, text) {
+    options.repair is not none and follow_new_list(new_list: text) returned _
+  }
+
   site = site_file.parse(read(options.site)) catch site_file.Invalid(e) {
     fail Refusal { message: "{options.site}: {e.message}" }
   }
@@ -63,9 +69,8 @@ fn check(options: Options) -> Verdict {
   }
 
   if targets.size > max_rows_to_repair {
-    fail Refusal {
-      message: "{options.list}: has {targets.size} rows, and --repair takes up to {max_rows_to_repair}",
-    }
+    limit = "--repair takes up to {max_rows_to_repair}"
+    fail Refusal { message: "{options.list}: has {targets.size} rows, and {limit}" }
   }
 
   repaired = repair.plan(site, tonight, start, targets)
@@ -84,6 +89,8 @@ fn check(options: Options) -> Verdict {
 }
 
 fn report_on(site: Site, date: time.Date, tonight: Night, followed: Schedule) -> Text {
+  proved require every visit in followed.visits { visit.is_sound(site, tonight) }
+
   report.write(site, date, tonight, followed, delays.find(site, tonight, followed))
 }
 
@@ -95,6 +102,9 @@ fn follow_new_list(
   new_list: Str,
   repaired: Repair,
 ) -> Schedule {
+  claim result.is_as_planned() and every visit in result.visits { visit.is_sound(site, tonight) }
+  claim identical(result, schedule.follow(site, tonight, start, list_file.parse(new_list, tonight)))
+
   targets = list_file.parse(new_list, tonight) catch _ { panic("the new list can be read") }
   if targets != repaired.entries.map(entry => entry.target) {
     panic("the new list has the rows that were planned")

@@ -22,6 +22,20 @@ pub data Repair { entries: List<Entry>, set_aside: List<Int> }
 
 // The mount is parked until `start`.
 pub fn plan(site: Site, night: Night, start: Instant, targets: [Target]) -> Repair {
+  claim are_drawn_from(result.entries, targets)
+
+  // No row goes missing without a word.
+  claim every row in 0..targets.size { has_row(result.entries, row) or result.set_aside.has(row) }
+
+  // A list that passes stays as it is.
+  claim if schedule.follow(site, night, start, targets).is_as_planned() {
+    result.set_aside.is_empty()
+      and result.entries.size == targets.size
+      and every row, entry in result.entries {
+        entry.row == row and identical(entry.target, targets[row])
+      }
+  }
+
   rows = List.filled_by(targets.size, row => Entry { row, target: targets[row] })
   if schedule.follow(site, night, start, targets).is_as_planned() {
     return Repair { entries: rows, set_aside: [] }
@@ -36,11 +50,47 @@ pub fn plan(site: Site, night: Night, start: Instant, targets: [Target]) -> Repa
 
   var entries = planner.keep_what_works(rows)
   aside = rows.filter(entry => not entries.any(kept => kept.row == entry.row))
-  for entry in aside.sorted_by(entry => entry.target.start_by is none) {
+  queue = aside.sorted_by(entry => entry.target.start_by is none)
+  spec kept = entries
+  for done, entry in queue {
+    invariant are_drawn_from(entries, targets)
+    invariant every entry in kept { has_row(entries, entry.row) }
+    invariant every i in done..queue.size { not has_row(entries, queue[i].row) }
+
     planner.put_back(entry, edit entries)
   }
 
   Repair { entries, set_aside: aside.map(entry => entry.row) }
+}
+
+// Each entry is a row of the old list, and no row is there twice.
+spec fn are_drawn_from(entries: [Entry], targets: [Target]) -> Bool {
+  (every entry in entries {
+    0 <= entry.row < targets.size and is_version_of(entry.target, targets[entry.row])
+  }) and are_distinct(entries)
+}
+
+spec fn are_distinct(entries: [Entry]) -> Bool {
+  every i in 0..entries.size {
+    every j in 0..i { entries[i].row != entries[j].row }
+  }
+}
+
+spec fn has_row(entries: [Entry], row: Int) -> Bool {
+  any entry in entries { entry.row == row }
+}
+
+// Nothing has changed, except that it may have a later `not_before`.
+spec fn is_version_of(new: Target, written: Target) -> Bool {
+  identical(
+    (new.name, new.star, new.seconds, new.start_by),
+    (written.name, written.star, written.seconds, written.start_by),
+  )
+    and if written.not_before is some(had) {
+      new.not_before is some(at) and at >= had
+    } else {
+      true
+    }
 }
 
 // `courses` has one for each row of the old list.
@@ -62,8 +112,17 @@ fn Planner.states(self, entries: [Entry]) -> List<State> {
 }
 
 fn Planner.keep_what_works(self, rows: [Entry]) -> List<Entry> {
+  proved require every row, entry in rows { entry.row == row }
+  claim are_distinct(result)
+  claim every entry in result {
+    0 <= entry.row < rows.size and identical(entry, rows[entry.row])
+  }
+
   var kept = List<Entry>()
-  for entry in rows {
+  for row, entry in rows {
+    invariant are_distinct(kept)
+    invariant every each in kept { 0 <= each.row < row and identical(each, rows[each.row]) }
+
     place = @room_for(entry, kept) else continue
     kept.truncate(place)
     kept.push(entry)
@@ -90,6 +149,12 @@ type Demand = stays_high | nothing_more
 
 // The row is left out if no place serves.
 fn Planner.put_back(self, entry: Entry, edit entries: List<Entry>) {
+  claim identical(entries, old entries) or any place in 0..entries.size {
+    entries[place].row == entry.row
+      and is_version_of(entries[place].target, entry.target)
+      and identical(entries[..place] + entries[place + 1..], old entries)
+  }
+
   states = @states(entries)
   for demand in [Demand.stays_high, Demand.nothing_more] {
     for place in reverse 0..states.size {
@@ -105,6 +170,10 @@ fn Planner.put_back(self, entry: Entry, edit entries: List<Entry>) {
 // The row as it's written if that's good, and otherwise with the earliest `not_before` that makes
 // it so. It comes with how it leaves the telescope.
 fn Planner.fit(self, from: State, take entry: Entry, demand: Demand) -> (Entry, State)? {
+  claim if result is some((fitted, _)) {
+    fitted.row == (old entry).row and is_version_of(fitted.target, (old entry).target)
+  }
+
   if @demanded_end(from, entry, demand) is some(end) { return (entry, end) }
 
   // A minute that's no later than the row could start anyway would change nothing.
