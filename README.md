@@ -1,6 +1,6 @@
 # nightplan
 
-Follows a night's observing list across the sky. It finds targets behind mountains, exposures that run into dawn and turns that would overwind the telescope's cables, and shows when a long unwinding turn makes later targets late.
+Follows a night's observing list across the sky. It finds targets behind mountains, exposures that run into dawn and turns that would overwind the telescope's cables, and shows when a long unwinding turn makes later targets late. It can also repair a list that fails.
 
     stet build
     tmp/main examples/hanle.json examples/winter.csv --date 2027-01-08
@@ -38,6 +38,30 @@ A target can also be lost to its own unwinding, if it sets or meets dawn during 
       Would have to unwind: the short turn of +79.3° would have the cables past 270.0° by 05:47:30.
       Blocked: dawn comes before it can start.
       Without that unwinding, it would start at 05:47:30 and get 120 s.
+
+## Repairing a list
+    tmp/main examples/hanle.json examples/winter.csv --date 2027-01-08 --repair new.csv
+
+This writes a list that passes to new.csv. A row is *good* if it gets its whole exposure and isn't late, and exposures are never shortened.
+
+1. **It keeps what works.** Each row in turn goes at the end of the new list if it's good there, and is otherwise set aside. A row with a `start_by` makes room if it can, by setting aside the fewest rows at the end instead. None of those may have a `start_by`.
+2. **It puts the others back,** those with a `start_by` first. Each takes the latest place at which it's good and the other rows stay good. Where it isn't good as written, it's tried with a later `not_before`, which is the earliest whole minute that makes it good there.
+3. **It prefers high stars.** A row that's being put back first has to stand at 30° or higher throughout its exposure. If no place serves, it's tried again without that, and then it's left out.
+
+The rows are placed one at a time, so **this can leave out a row that a cleverer order would fit.**
+
+The report is the new list's. After it comes `Nothing to repair.`, or a line for each row that was set aside, by its number in the old list:
+
+    Row 4 M31: now #6.
+    Row 6 NGC 253: now #2.
+    Row 7 M74: left out. It's clear for longest from 18:51:35 to 23:14:06 (15751 s).
+    Row 10 M51: left out. It's clear for longest from 04:30:00 to 05:50:02 (4802 s).
+
+Clear means above the skyline and within the mount's altitude limits, from the latest of dusk, `--start` and the row's `not_before`, until dawn.
+
+The new list has the same columns, and each cell keeps its text, apart from a new `not_before`. That column is added last if it's needed and missing. The exit code is 0 if every row is in the new list, and 1 if any is left out. It's 2, with no report and no file, if the file already exists or can't be written, or the list has over 500 rows.
+
+At Hanle in winter, on four cores, 100 rows take about a second. 500 take about ten, and 300 MB of memory.
 
 ## The observing list
 This is a CSV file with a header, and a row for each exposure in the order to take them.
@@ -80,12 +104,18 @@ These are proved for every site and list:
 - **Winding and time.** The winding never jumps or resets, and each target starts from the time and winding at which the one before it ended. Exposures, turns and waits add up exactly to the elapsed time.
 - **Each target** is accounted for, in order. It gets its whole exposure, or the obstacle that's named really is there at the second where it stops, on the lap that the mount was following. It's late by just as long as it starts after `start_by`. The list passes exactly when every exposure is whole and on time.
 - **Delays.** The turn that a delay names is the latest one that really unwound. The exposure that the target would have had is longer, or as long and sooner, and is in the dark, above the skyline and no earlier than `not_before`.
+- **The rows of a repair.** Each row of the old list is in the planned one at most once, and any that's missing is among those set aside. Its name, coordinates, exposure and `start_by` stay the same, and its `not_before` is never dropped or made earlier. A list that passes is kept as it is, with no row set aside.
+- **A clear stretch** is clear at every second, and is the longest in the time that's searched, or the earlier in a tie. A star is never clear only if no second of that time is.
+
+This is checked on every repair, before the file is written, and a failure stops the program with a panic: the new list's text reads back as the planned rows, and passes by the rules above. The report is made from that reading.
 
 These are only tested:
 - The positions of the stars and the Sun, and the time of the Sun's noon. The tests use the worked examples in Meeus's *Astronomical Algorithms*, and a second model of the sky in test/second_sky.py. Positions should be good to about 0.02° in this century, apart from refraction and proper motion, which are left out.
 - That every delay is found, how long it is, how many unwindings it counts, that the quicker night tracks by the same rule, and that the mount could have made the sooner exposure. Random nights are compared with a mount that has no cables.
+- Which rows a repair keeps, where it puts the others and which `not_before` it gives them. Random lists are compared with a slow model. The search goes by a quick forecast of each row, which is compared with the real visit.
+- That the new list's cells keep their text, what's printed for each row that was set aside, the time that's searched for its clear stretch, and that a refusal leaves no file.
 - Reading the two files and `--start`, printing the report, and the exit code.
 
-test/audit.py runs the built program at random sites, and checks its reports against its own model of the sky and the telescope. That includes dusk and dawn, each turn, tracked wait, start and stop, lateness, the Delay column, and what a target's own unwinding cost it.
+test/audit.py runs the built program at random sites, and checks its reports against its own model of the sky and the telescope. That includes dusk and dawn, each turn, tracked wait, start and stop, lateness, the Delay column, and what a target's own unwinding cost it. test/repairs.py repairs lists at such sites, and checks that each new one passes with the same report, and accounts for every row.
 
 These are checked at run time, where a failure stops the program with a panic: that no number overflows, and that each angle is finite.
