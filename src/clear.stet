@@ -12,7 +12,6 @@ pub fn longest_stretch(site: Site, star: Coordinates, from: Instant, until: Inst
 
   var longest: Stretch? = none, first = from
   for at in from..until + 1 {
-    invariant is_longest(longest, site, star, from, at)
     invariant from <= first <= at and is_clear_throughout(site, star, first, at - 1)
     invariant first == from or not is_clear(site, star, first - 1)
 

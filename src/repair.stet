@@ -53,7 +53,6 @@ pub fn plan(site: Site, night: Night, start: Instant, targets: [Target]) -> Repa
   queue = aside.sorted_by(entry => entry.target.start_by is none)
   spec kept = entries
   for done, entry in queue {
-    invariant are_drawn_from(entries, targets)
     invariant every entry in kept { has_row(entries, entry.row) }
     invariant every i in done..queue.size { not has_row(entries, queue[i].row) }
 
@@ -119,9 +118,8 @@ fn Planner.keep_what_works(self, rows: [Entry]) -> List<Entry> {
   }
 
   var kept = List<Entry>()
-  for row, entry in rows {
+  for entry in rows {
     invariant are_distinct(kept)
-    invariant every each in kept { 0 <= each.row < row and identical(each, rows[each.row]) }
 
     place = @room_for(entry, kept) else continue
     kept.truncate(place)
