@@ -1,7 +1,10 @@
 # Notes
 
 ## Open questions
-None.
+The ticket for `--pin` gives every row its start's minute. In these cases that would break a rule that must always hold, so the row keeps the `not_before` that it had, and isn't counted as pinned. Is that what you want?
+- **Its own `not_before` is later in that minute,** as 22:01:05 is in a time series. 22:01:00 would be earlier, against rule 8. The row is already held more tightly than a pin would hold it.
+- **The pin would upset the night,** against rule 7 or 9. The short way is judged at `not_before`, so a pin can send the mount the other way round to a star that's about 180° away, and a later row may then have to unwind. Such a row can still run early, so a line on standard error names it.
+- **The minute begins before the Sun's noon,** which takes a polar night. That time would mean the next day, against rule 7.
 
 ## Rules that must always hold
 1. No exposure looks at a mountain: the target is above the skyline at every sampled moment.
@@ -14,6 +17,7 @@ None.
 8. Every row is in the repaired list exactly once, or is named as left out. Nothing in a row changes, except that it may get a later `not_before`.
 9. Repairing a list that already passes keeps its order and its times.
 10. No refusal changes a file or leaves one behind.
+11. Pinning never changes which rows are in the repaired list, or their order.
 
 ## Other rules
 - The telescope keeps to the list's order. It skips a hidden target without turning or losing time, and never waits for it to rise or comes back to it. An exposure that meets an obstacle stops there, and isn't resumed.
@@ -45,3 +49,6 @@ None.
 - A star that's clear for just one sampled second has a stretch of 0 s. A row whose `not_before` is after dawn is never clear from that time on.
 - The new list keeps the old one's header text, byte-order mark and kind of line ending. Cells are only quoted where they have to be.
 - If a repair's report can't be written, the exit code is 2 and the new list is removed, since nothing would name the rows that were left out. A reader that just stops early, as `head` does, leaves it in place.
+- Pins upset the night if any row would no longer be good, or would start later than it does without `--pin`. In a list that needed no repair, no row may start sooner either. If they don't upset it, every row gets its pin. Otherwise a row only goes without if its pin, with those of the rows before it, would do so.
+- A row that starts in the same minute as dusk or `--start` is pinned to that minute too, even though it's earlier.
+- With `--pin`, a "Row" line only says "with not_before" if the repair itself gave the row one.
