@@ -103,6 +103,13 @@ pub fn Night.instant(self, shown: time.TimeOfDay) -> Instant {
   @noon + (shown.ms_since_midnight() / 1000 - @utc_offset - @noon).floor_mod(day)
 }
 
+// The latest time up to `at` at which the clock shows a whole minute.
+pub fn Night.whole_minute(self, at: Instant) -> Instant {
+  claim at - minute < result <= at and (result + @utc_offset) % minute == 0
+
+  at - (at + @utc_offset).floor_mod(minute)
+}
+
 // The first time after `at` at which the clock shows a whole minute.
 pub fn Night.next_minute(self, at: Instant) -> Instant {
   claim at < result <= at + minute and (result + @utc_offset) % minute == 0
