@@ -1,4 +1,4 @@
-import ./fixtures { half_hour, hanle, midnight, regulus, sirius }
+import ./fixtures { dubhe, half_hour, hanle, midnight, regulus, sirius }
 import ./sky { Coordinates }
 import ./visit { Target }
 
@@ -6,11 +6,14 @@ fn row(star: Coordinates, seconds: Int, not_before: Instant? = none) -> Target {
   Target { name: "x", star, seconds, not_before }
 }
 
+fn times_of(pinned: Pinned, night: Night) -> List<Text> {
+  pinned.entries.map(entry => entry.target.not_before.map(at => night.clock(at)) else "none")
+}
+
 // Each row's `not_before`, once the list has been repaired and pinned.
 fn pins_of(targets: [Target], night: Night = half_hour) -> List<Text> {
   repaired = repair.plan(hanle(), night, midnight - 600, targets)
-  pin(hanle(), night, midnight - 600, repaired)
-    .map(entry => entry.target.not_before.map(at => night.clock(at)) else "none")
+  times_of(pin(hanle(), night, midnight - 600, repaired), night)
 }
 
 test "each row gets its start's minute, even if that's shared or before dusk" {
@@ -32,4 +35,32 @@ test "a minute that begins before the Sun's noon isn't used" {
   rows = [row(sirius, 60), row(sirius, 60)]
   expect pins_of(rows, Night { ..half_hour, noon: midnight + 1 }) == ["none", "00:01:00"]
   expect pins_of(rows, Night { ..half_hour, noon: midnight }) == ["00:00:00", "00:01:00"]
+}
+
+// It passes due south while a mount that leaves north at dusk is turning to it. So the mount goes
+// clockwise, unless the row is pinned.
+const crossing = Coordinates { right_ascension: 104.6, declination: -10.0 }
+const never_up = Coordinates { right_ascension: 0.0, declination: -80.0 }
+
+fn from_dusk(stars: [Coordinates], site: Site = hanle()) -> (List<Text>, List<Int>) {
+  start = half_hour.dusk
+  repaired = repair.plan(site, half_hour, start, stars.map(star => row(star, 60)))
+  pinned = pin(site, half_hour, start, repaired)
+  (times_of(pinned, half_hour), pinned.withheld)
+}
+
+test "a pin is withheld if it would make a later row unwind, and the others are kept" {
+  expect from_dusk([crossing, dubhe, dubhe]) == (["none", "00:06:00", "00:07:00"], [0])
+  expect from_dusk([crossing, dubhe, never_up]) == (["none", "00:06:00"], [0])
+}
+
+test "a pin may only bring a start forward in a list that needed repair" {
+  expect from_dusk([crossing]) == (["none"], [0])
+  expect from_dusk([crossing, never_up]) == (["00:03:00"], [])
+}
+
+test "a pin may send the mount the other way, if every row keeps its time" {
+  var site = hanle()
+  site.mount.altitude.speed = 100
+  expect from_dusk([crossing], site) == (["00:05:00"], [])
 }
