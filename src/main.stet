@@ -1,4 +1,4 @@
-// nightplan SITE LIST --date DATE [--start TIME] [--repair NEW]
+// nightplan SITE LIST --date DATE [--start TIME] [--repair NEW [--pin]]
 import cli
 import io
 import system
@@ -6,7 +6,8 @@ import time
 import ./delays
 import ./list_file { Pick }
 import ./night { Night }
-import ./repair { Repair }
+import ./pins { Pinned }
+import ./repair { Entry }
 import ./repair_report
 import ./report
 import ./schedule { Schedule }
@@ -26,7 +27,8 @@ data Options {
   date: time.Date,    // the day on which the night begins, as YYYY-MM-DD
   start: StartTime?,  // when the mount leaves its parked position, as HH:MM (default: dusk)
   repair: cli.File?,  // write a list that passes to this new file, and report on that list
-}
+  pin: Bool,          // with --repair, give each row its start's minute as its not_before
+} where not pin or repair is not none, "--pin needs --repair"
 
 type StartTime = time.TimeOfDay where it.ms == 0, "must be in whole seconds"
 
@@ -74,17 +76,26 @@ fn check(options: Options) -> Verdict {
   }
 
   repaired = repair.plan(site, tonight, start, targets)
-  picks = repaired.entries.map(entry => Pick {
-    row: entry.row,
-    not_before: entry.new_not_before(targets),
-  })
+  pinned = if options.pin {
+    pins.pin(site, tonight, start, repaired)
+  } else {
+    Pinned { entries: repaired.entries, withheld: [] }
+  }
+
+  picks =
+    pinned.entries.map(entry => Pick { row: entry.row, not_before: entry.new_not_before(targets) })
 
   new_list = list_file.rewrite(list, tonight, picks)
-  followed = follow_new_list(site, tonight, start, new_list, repaired)
+  followed = follow_new_list(site, tonight, start, new_list, pinned.entries)
   report = report_on(site, options.date, tonight, followed)
     + "\n"
-    + repair_report.write(site, tonight, start, targets, repaired)
+    + repair_report.write(site, tonight, start, targets, repaired, pinned.entries)
+    + if options.pin { repair_report.count_pins(repaired, pinned.entries) } else { "" }
   save_new(new_file.path(), new_list) catch e { fail Refusal { message: "{e.unquoted()}" } }
+  for place in pinned.withheld {
+    Log.line("nightplan: #{place + 1} isn't pinned, since that would upset the night's plan")
+  }
+
   Verdict { report, is_as_planned: repaired.entries.size == targets.size }
 }
 
@@ -100,13 +111,13 @@ fn follow_new_list(
   tonight: Night,
   start: Instant,
   new_list: Str,
-  repaired: Repair,
+  planned: [Entry],
 ) -> Schedule {
   claim result.is_as_planned() and every visit in result.visits { visit.is_sound(site, tonight) }
   claim identical(result, schedule.follow(site, tonight, start, list_file.parse(new_list, tonight)))
 
   targets = list_file.parse(new_list, tonight) catch _ { panic("the new list can be read") }
-  if targets != repaired.entries.map(entry => entry.target) {
+  if targets != planned.map(entry => entry.target) {
     panic("the new list has the rows that were planned")
   }
 

@@ -498,3 +498,181 @@ test "of two repairs that write one file at once, one is refused" with scenarios
     scenarios.check_concurrent("{repair_it} --start 04:00", "{repair_it} --start 05:00")
   })
 }
+
+// The new list has to be `new`, and to pass with the same report. Pinning it again changes nothing.
+fn expect_pinned(list: Str, options: Str, exit_code: u8, report: Str, fates: Str, new: Str) {
+  with_tool(() => {
+    write_file("list", "{list}\n")
+    shown = "{heading}\n\n{report}\n"
+    expect run_command("{repair_it} --pin {options}")
+      == CommandResult { exit_code, stdout: "{shown}\n{fates}\n" }
+    expect read_file("new") == "{new}\n"
+
+    check_new = "site new --date 2027-01-08 {options}"
+    expect run_command(check_new) == CommandResult { stdout: shown }
+    expect run_command("{check_new} --repair newer --pin")
+      == CommandResult { stdout: "{shown}\nNothing to repair.\nPinned 0 rows.\n" }
+    expect read_file("newer") == "{new}\n"
+  })
+}
+
+test "a list that needs no repair is pinned" with scenarios {
+  list = """
+    name,ra,dec,exposure
+    M45,03:47:24,+24:07:00,3600
+    M1,05:34:31.9,+22:00:52,1800
+    M44,08:40:24,+19:40:00,1200
+    """
+  report = """
+    #  Target  Wait  Turn     Start  Delay  Exposed      Az    Alt   Cable  Result
+    1  M45        0   113  19:01:53      0     3600  102.6°  64.5°  125.1°  ok
+    2  M1         0    55  20:02:48      0     1800   97.3°  54.0°  103.1°  ok
+    3  M44        0    90  20:34:18      0     1200   79.5°  20.7°   81.9°  ok
+
+    From 19:00:00 to 20:54:18, with 32144 s left before dawn
+    6600 s exposing + 258 s turning + 0 s waiting = 6858 s elapsed
+    3 complete, 0 interrupted, 0 blocked; 0 late
+    """
+  fates = """
+    Nothing to repair.
+    Pinned 3 rows.
+    """
+  new = """
+    name,ra,dec,exposure,not_before
+    M45,03:47:24,+24:07:00,3600,19:01:00
+    M1,05:34:31.9,+22:00:52,1800,20:02:00
+    M44,08:40:24,+19:40:00,1200,20:34:00
+    """
+  expect_pinned(list, "--start 19:00", 0, report, fates, new)
+}
+
+test "pinned rows wait for their minutes, if the night starts early" with scenarios {
+  rows = """
+    M45,03:47:24,+24:07:00,3600,19:01:00,
+    M1,05:34:31.9,+22:00:52,1800,20:02:00,
+    M44,08:40:24,+19:40:00,1200,20:34:00,
+    """
+  report = """
+    #  Target  Wait  Turn     Start  Delay  Exposed      Az    Alt   Cable  Result
+    1  M45      452   113  19:01:00      0     3600  102.4°  64.3°  124.6°  ok
+    2  M1         5    55  20:02:00      0     1800   97.2°  53.8°  103.0°  ok
+    3  M44       31    89  20:34:00      0     1200   79.4°  20.6°   81.8°  ok
+
+    From 18:51:35 to 20:54:00, with 32162 s left before dawn
+    6600 s exposing + 257 s turning + 488 s waiting = 7345 s elapsed
+    3 complete, 0 interrupted, 0 blocked; 0 late
+    """
+  expect_report(hanle, rows, "", 0, report)
+}
+
+test "a not_before that's already the minute keeps its text, and isn't counted" with scenarios {
+  list = """
+    name,ra,dec,exposure,not_before,start_by,note
+    M51,13:29:52.7,+47:11:43,1200,,,rises late
+    M1,05:34:31.9,+22:00:52,3600,23:00,23:05,
+    LMC,05:23:34,-69:45:22,600,,,
+    M44,08:40:24,+19:40:00,900,22:00,,after M1
+    """
+  report = """
+    #  Target   Wait  Turn     Start  Delay  Exposed      Az    Alt    Cable  Result
+    1  M1      14740   165  23:00:00      0     3600  205.6°  78.2°  -115.5°  ok
+    2  M44         0   141  00:02:21      0      900  114.0°  63.8°  -240.9°  ok
+    3  M51      3157   302  01:15:00      0     1200   50.7°  30.1°    51.8°  ok, unwinds
+
+    #3 M51
+      Unwinds +291.7° in 302 s: the short turn of -68.3° would have the cables past -270.0° by 01:15:00.
+
+    From 18:51:35 to 01:35:00, with 15302 s left before dawn
+    5700 s exposing + 608 s turning + 17897 s waiting = 24205 s elapsed
+    3 complete, 0 interrupted, 0 blocked; 0 late
+    """
+  fates = """
+    Row 1 M51: now #3, with not_before 01:15:00.
+    Row 3 LMC: left out. It's never clear from 18:51:35 on.
+    Pinned 1 row.
+    """
+  new = """
+    name,ra,dec,exposure,not_before,start_by,note
+    M1,05:34:31.9,+22:00:52,3600,23:00,23:05,
+    M44,08:40:24,+19:40:00,900,00:02:00,,after M1
+    M51,13:29:52.7,+47:11:43,1200,01:15:00,,rises late
+    """
+  expect_pinned(list, "", 1, report, fates, new)
+}
+
+test "the delays are those of the pinned list" with scenarios {
+  list = """
+    name,ra,dec,exposure,not_before
+    M45,03:47:24,+24:07:00,1800,
+    M1,05:34:31.9,+22:00:52,3600,20:00
+    M77,02:42:40.7,-00:00:48,1800,
+    M31,00:42:44.3,+41:16:09,1200,
+    M33,01:33:50.9,+30:39:37,900,
+    """
+  report = """
+    #  Target  Wait  Turn     Start  Delay  Exposed      Az    Alt   Cable  Result
+    1  M45        0   111  18:53:26      0     1800  100.7°  62.7°  108.3°  ok
+    2  M1      2153    41  20:00:00      0     3600   96.8°  53.4°  110.0°  ok
+    3  M77        0   113  21:01:53      0     1800  212.4°  52.8°  222.6°  ok
+    4  M31        0   295  21:36:48     48     1200  298.1°  44.1°  -61.0°  ok, unwinds
+    5  M33        0    28  21:57:16     16      900  281.3°  47.9°  -77.4°  ok
+
+    #4 M31
+      Unwinds -284.5° in 295 s: the short turn of +75.5° would have the cables past 270.0° by 21:36:00.
+
+    From 18:51:35 to 22:12:16, with 27466 s left before dawn
+    9300 s exposing + 588 s turning + 2153 s waiting = 12041 s elapsed
+    5 complete, 0 interrupted, 0 blocked; 0 late
+    """
+  fates = """
+    Nothing to repair.
+    Pinned 4 rows.
+    """
+  new = """
+    name,ra,dec,exposure,not_before
+    M45,03:47:24,+24:07:00,1800,18:53:00
+    M1,05:34:31.9,+22:00:52,3600,20:00
+    M77,02:42:40.7,-00:00:48,1800,21:01:00
+    M31,00:42:44.3,+41:16:09,1200,21:36:00
+    M33,01:33:50.9,+30:39:37,900,21:57:00
+    """
+  expect_pinned(list, "", 0, report, fates, new)
+}
+
+test "several rows may be pinned to one minute" with scenarios {
+  list = """
+    name,ra,dec,exposure
+    M1,05:34:31.9,+22:00:52,45
+    M1,05:34:31.9,+22:00:52,45
+    M1,05:34:31.9,+22:00:52,45
+    """
+  report = """
+    #  Target  Wait  Turn     Start  Delay  Exposed      Az    Alt    Cable  Result
+    1  M1         0   127  23:58:07      0       45  243.8°  69.3°  -115.9°  ok
+    2  M1         0     0  23:58:52      0       45  244.1°  69.1°  -115.6°  ok
+    3  M1         0     0  23:59:37      0       45  244.4°  69.0°  -115.3°  ok
+
+    From 23:56:00 to 00:00:22, with 20980 s left before dawn
+    135 s exposing + 127 s turning + 0 s waiting = 262 s elapsed
+    3 complete, 0 interrupted, 0 blocked; 0 late
+    """
+  fates = """
+    Nothing to repair.
+    Pinned 3 rows.
+    """
+  new = """
+    name,ra,dec,exposure,not_before
+    M1,05:34:31.9,+22:00:52,45,23:58:00
+    M1,05:34:31.9,+22:00:52,45,23:58:00
+    M1,05:34:31.9,+22:00:52,45,23:59:00
+    """
+  expect_pinned(list, "--start 23:56", 0, report, fates, new)
+}
+
+test "--pin is refused without --repair" with scenarios {
+  with_tool(() => {
+    result = run_command("{tonight} --pin")
+    expect (result.exit_code, result.stdout) == (2, "")
+    expect result.stderr.contains("--pin needs --repair")
+  })
+}
