@@ -676,3 +676,78 @@ test "--pin is refused without --repair" with scenarios {
     expect result.stderr.contains("--pin needs --repair")
   })
 }
+
+const full_header = "name,ra,dec,exposure,not_before,start_by"
+
+// Pins the rows, which have to end up as `new`. The result only has what's printed after the
+// report.
+fn pin_rows(rows: Str, options: Str, new: Str) -> CommandResult {
+  write_file("list", "{full_header}\n{rows}\n")
+  result = run_command("{repair_it} --pin {options}")
+  expect read_file("new") == "{full_header}\n{new}\n"
+  CommandResult { ..result, stdout: result.stdout.cut_text(" late\n\n").1 else "" }
+}
+
+test "a row that the repair held back is said to have the time that it's pinned to" with scenarios {
+  with_tool(() => {
+    rows = "M51,202.470,47.195,10000,,\nM65,169.733,13.092,7200,,"
+    new = "M65,169.733,13.092,7200,00:13:00,\nM51,202.470,47.195,10000,02:14:00,"
+    fates = """
+      Row 1 M51: now #2, with not_before 02:14:00.
+      Row 2 M65: now #1, with not_before 00:13:00.
+      Pinned 1 row.
+      """
+    expect pin_rows(rows, "--start 22:00", new) == CommandResult { stdout: "{fates}\n" }
+  })
+}
+
+test "a row that the repair only moved isn't said to have a not_before" with scenarios {
+  with_tool(() => {
+    rows = "M42,83.822,-5.391,600,,\nM81,148.888,69.065,600,,22:52"
+    new = "M81,148.888,69.065,600,22:37:00,22:52\nM42,83.822,-5.391,600,22:50:00,"
+    expect pin_rows(rows, "--start 22:36", new)
+      == CommandResult { stdout: "Row 1 M42: now #2.\nPinned 2 rows.\n" }
+  })
+}
+
+test "a time series keeps its seconds" with scenarios {
+  with_tool(() => {
+    rows = "WASP-12,97.637,29.672,60,22:00,22:00\nWASP-12,97.637,29.672,60, 22:01:05,22:01:05"
+    expect pin_rows(rows, "", rows)
+      == CommandResult { stdout: "Nothing to repair.\nPinned 0 rows.\n" }
+  })
+}
+
+// M42 crosses the south at 22:38:40. From 22:39 the short way to it is the other way round, and
+// then M81 would have to unwind.
+test "a row whose pin would make another late is named, and left as it is" with scenarios {
+  with_tool(() => {
+    rows = "M42,83.822,-5.391,600,,\nM81,148.888,69.065,600,,22:52:30"
+    new = "M42,83.822,-5.391,600,,\nM81,148.888,69.065,600,22:52:00,22:52:30"
+    expect pin_rows(rows, "--start 22:36", new) == CommandResult {
+      stdout: "Nothing to repair.\nPinned 1 row.\n",
+      stderr: "nightplan: #1 isn't pinned, since that would upset the night's plan\n",
+    }
+
+    by_hand = rows.replace("600,,\n", "600,22:39,\n")
+    write_file("list", "{full_header}\n{by_hand}\n")
+    expect run_command("{tonight} --start 22:36").stdout.ends_with("; 1 late\n")
+  })
+}
+
+test "a polar night's first row isn't pinned to the next day" with scenarios {
+  with_tool(() => {
+    write_file("site", hanle.replace("32.7794", "89.9"))  // The Sun's noon is at 12:14:09.
+    expect pin_rows("a,107,85,60,,\nb,107,85,60,,", "", "a,107,85,60,,\nb,107,85,60,12:15:00,")
+      == CommandResult { stdout: "Nothing to repair.\nPinned 1 row.\n" }
+  })
+}
+
+test "a list with no row to pin gains no column" with scenarios {
+  with_tool(() => {
+    write_file("list", "name,ra,dec,exposure\nLMC,05:23:34,-69:45:22,600\n")
+    result = run_command("{late_repair} --pin")
+    expect result.exit_code == 1 and result.stdout.ends_with(" on.\nPinned 0 rows.\n")
+    expect read_file("new") == "name,ra,dec,exposure\n"
+  })
+}
