@@ -1,5 +1,5 @@
 #!/usr/bin/env python3
-"""Repairs the audit's random lists with the built program, and checks what must always hold."""
+"""Repairs and pins the audit's random lists with the built program, and checks what must hold."""
 import csv
 import os
 import random
@@ -11,11 +11,67 @@ from collections import Counter
 from audit import Site, audit_night, clock, draw_targets, run
 
 seen = Counter()  # How often each fate came up.
+pins = Counter()  # The same, for what pinning did with a row.
 
 
 def read(path):
     with open(path, newline="") as file:
         return list(csv.DictReader(file))
+
+
+def write(path, rows):
+    with open(path, "w", newline="") as file:
+        writer = csv.DictWriter(file, rows[0])
+        writer.writeheader()
+        writer.writerows(rows)
+
+
+def starts(site, report):
+    return [site.time(shown) for shown in re.findall(r"^ *\d+  star .* (\S+:\S+) ", report, re.M)]
+
+
+def check_pins(site, plan, source, unpinned, rows):
+    """Pins `source`, whose repair without --pin gave the result `unpinned` and these rows."""
+    name = f"pinned-{source}"
+    pinned = plan(source, "--repair", name, "--pin")
+    assert pinned.returncode == unpinned.returncode, pinned.stderr
+    report, lines = pinned.stdout.rsplit("\n\n", 1)
+    checked = plan(name)
+    assert (checked.returncode, checked.stdout) == (0, report + "\n")
+
+    was, now = starts(site, unpinned.stdout), starts(site, report)
+    expected = unpinned.stdout.rsplit("\n\n", 1)[1]
+    assert len(was) == len(now) == len(rows) and all(a >= b for a, b in zip(was, now))
+    assert was == now or expected != "Nothing to repair.\n"
+
+    withheld = [int(n) - 1 for n in re.findall(r"#(\d+) isn't pinned", pinned.stderr)]
+    assert len(withheld) == len(pinned.stderr.splitlines())
+    wanted = []
+    for row, start in zip(rows, was):
+        minute = start - start % 60
+        had = site.time(row["not_before"]) if row["not_before"] else site.noon - 1
+        wanted.append({**row, "not_before": clock(minute)} if minute > had else row)
+        pins["set" if minute > had else "same" if minute == had else "later"] += 1
+
+    new = [rows[i] if i in withheld else row for i, row in enumerate(wanted)]
+    assert read(name) == new
+    os.remove(name)
+
+    # A pin is only withheld if, with those before it, it would spoil a row or move its start.
+    for i in withheld:
+        pins["withheld"] += 1
+        write("tried.csv", new[:i] + [wanted[i]] + rows[i + 1:])
+        tried = plan("tried.csv")
+        shifts = [b - a for a, b in zip(was, starts(site, tried.stdout))]
+        is_moved = any(shifts) if expected == "Nothing to repair.\n" else max(shifts) > 0
+        assert tried.returncode == 1 or is_moved
+
+    def held(found):
+        return f"#{found[1]}, with not_before {new[int(found[1]) - 1]['not_before']}."
+
+    count = sum(a != b for a, b in zip(rows, new))
+    expected = re.sub(r"#(\d+), with not_before \S+", held, expected)
+    assert lines == f"{expected}Pinned {count} {'row' if count == 1 else 'rows'}.\n"
 
 
 def check(seed):
@@ -28,10 +84,7 @@ def check(seed):
     start = rng.randint(site.noon, night.dawn)
     run(site, draw_targets(rng, site, max(start, night.dusk), 20), start)
     old = [{**row, "name": f"star {number}"} for number, row in enumerate(read("list.csv"), 1)]
-    with open("list.csv", "w", newline="") as file:
-        writer = csv.DictWriter(file, old[0])
-        writer.writeheader()
-        writer.writerows(old)
+    write("list.csv", old)
 
     def plan(path, *more):
         options = ["--date", f"{site.date:%Y-%m-%d}", "--start", clock(start), *more]
@@ -63,6 +116,9 @@ def check(seed):
     assert (again.returncode, again.stdout) == (0, report + "\n\nNothing to repair.\n")
     assert read(f"{seed}-again.csv") == new
 
+    check_pins(site, plan, "list.csv", repaired, new)
+    check_pins(site, plan, f"{seed}.csv", again, new)
+
 
 for seed in range(int(sys.argv[1]) if sys.argv[1:] else 40):
     try:
@@ -72,3 +128,4 @@ for seed in range(int(sys.argv[1]) if sys.argv[1:] else 40):
         raise
 
 assert len(seen) == 5, seen  # A row is kept, moved, held back, left out or never clear.
+assert len(pins) == 4, pins  # A pin is set or withheld, or the row has that minute or a later time.

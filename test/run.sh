@@ -40,22 +40,24 @@ crowded_list() {
 }
 
 # Repairs such a list within a limit on processor time, which a busy machine doesn't eat into. The
-# new list has to pass, with the same report.
+# new list has to pass, with the same report. A third argument is an option for the repair.
 expect_repair() {
   crowded_list "$1" > crowded.csv
+  rm -f "new$1.csv"
   (
     ulimit -t "$2"
     expect_exit 1 "$PROGRAM" "$examples/hanle.json" crowded.csv --date 2027-01-08 \
-      --repair "new$1.csv"
+      --repair "new$1.csv" ${3:-}
   )
   [ $(($(grep -c 'left out' out) + $(grep -c '^star' "new$1.csv"))) = "$1" ]
-  grep -v '^Row ' out > shown
+  grep -v -e '^Row ' -e '^Pinned ' out > shown
   expect_exit 0 "$PROGRAM" "$examples/hanle.json" "new$1.csv" --date 2027-01-08
   echo | cat out - | diff shown -
 }
 
 expect_repair 100 10
 expect_repair 500 250
+expect_repair 500 250 --pin
 
 # A repair that's refused changes no file and leaves none behind.
 mkdir refused
