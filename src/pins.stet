@@ -3,8 +3,8 @@
 // A pin isn't always free. The short way is judged at `not_before`, so a pin can send the mount the
 // other way round, and change the rest of the night. That's why pins are tried before they're kept.
 import ./night { Night }
-import ./repair { Entry, Repair }
-import ./schedule
+import ./repair { Entry, Repair, is_version_of }
+import ./schedule { Schedule }
 import ./site { Site }
 import ./sky { Instant }
 
@@ -14,7 +14,35 @@ pub data Pinned { entries: List<Entry>, withheld: List<Int> }
 // The repair's rows, each with its start's minute as its `not_before`. The mount is parked until
 // `start`.
 pub fn pin(site: Site, night: Night, start: Instant, repair: Repair) -> Pinned {
-  unpinned = schedule.follow(site, night, start, repair.entries.map(entry => entry.target))
+  // The rows and their order are the same, and a row can only have got a later `not_before`.
+  claim result.entries.size == repair.entries.size and every i, entry in result.entries {
+    entry.row == repair.entries[i].row and is_version_of(entry.target, repair.entries[i].target)
+  }
+
+  // Each row is pinned, or else it's unchanged and is named as withheld.
+  claim every i, visit in follow(site, night, start, repair.entries).visits {
+    if result.withheld.has(i) {
+      identical(result.entries[i], repair.entries[i])
+    } else {
+      is_pinned(night, result.entries[i], repair.entries[i], visit.exposure.start)
+    }
+  }
+
+  // A list that passed still does, and no row loses any time.
+  claim if follow(site, night, start, repair.entries).is_as_planned() {
+    follow(site, night, start, result.entries).is_as_planned()
+  }
+
+  claim every i, visit in follow(site, night, start, result.entries).visits {
+    was = follow(site, night, start, repair.entries).visits[i].exposure.start
+    if repair.set_aside.is_empty() {
+      visit.exposure.start == was
+    } else {
+      visit.exposure.start <= was
+    }
+  }
+
+  unpinned = follow(site, night, start, repair.entries)
   starts = unpinned.visits.map(visit => visit.exposure.start)
   pinner = Pinner {
     site,
@@ -28,6 +56,18 @@ pub fn pin(site: Site, night: Night, start: Instant, repair: Repair) -> Pinned {
   var pinned = Pinned { entries: repair.entries, withheld: [] }
   pinner.pin_rows(0, starts.size, edit pinned)
   pinned
+}
+
+// The `not_before` is the minute in which the row starts, unless it was already later than that, or
+// the minute begins before noon.
+spec fn is_pinned(night: Night, new: Entry, was: Entry, starts_at: Instant) -> Bool {
+  minute = (starts_at + night.utc_offset).floor_div(60) * 60 - night.utc_offset
+  if minute < (was.target.not_before else night.noon) { return identical(new, was) }
+  new.target.not_before is some(at) and at == minute
+}
+
+fn follow(site: Site, night: Night, start: Instant, entries: [Entry]) -> Schedule {
+  schedule.follow(site, night, start, entries.map(entry => entry.target))
 }
 
 fn with_pin(night: Night, take entry: Entry, starts_at: Instant) -> Entry {
@@ -50,6 +90,20 @@ type Pinner {
 // Pins the rows from `first` up to `end`. A try follows the whole night, and few pins are at fault,
 // so they're all tried together, and then by halves.
 fn Pinner.pin_rows(self, first: Int, end: Int, edit pinned: Pinned) {
+  proved require 0 <= first <= end <= pinned.entries.size
+    and pinned.entries.size == @wanted.size
+    and pinned.entries.size == @starts.size
+  proved require every place in pinned.withheld { place < first }
+  claim pinned.entries.size == old pinned.entries.size
+  claim every place in pinned.withheld { place < end }
+  claim every i in 0..first { pinned.withheld.has(i) == (old pinned.withheld).has(i) }
+  claim every i, entry in pinned.entries {
+    gets_pin = first <= i < end and not pinned.withheld.has(i)
+    identical(entry, if gets_pin { @wanted[i] } else { (old pinned.entries)[i] })
+  }
+
+  claim identical(pinned.entries, old pinned.entries) or @keeps_night(pinned.entries)
+
   tried = pinned.entries[..first] + @wanted[first..end] + pinned.entries[end..]
   if @keeps_night(tried) {
     pinned.entries = tried
@@ -63,7 +117,7 @@ fn Pinner.pin_rows(self, first: Int, end: Int, edit pinned: Pinned) {
 }
 
 fn Pinner.keeps_night(self, entries: [Entry]) -> Bool {
-  followed = schedule.follow(@site, @night, @start, entries.map(entry => entry.target))
+  followed = follow(@site, @night, @start, entries)
   for place, visit in followed.visits {
     shift = visit.exposure.start - @starts[place]
     if shift > 0 or (shift < 0 and not @may_start_sooner) { return false }

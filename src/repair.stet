@@ -80,7 +80,7 @@ spec fn has_row(entries: [Entry], row: Int) -> Bool {
 }
 
 // Nothing has changed, except that it may have a later `not_before`.
-spec fn is_version_of(new: Target, written: Target) -> Bool {
+pub spec fn is_version_of(new: Target, written: Target) -> Bool {
   identical(
     (new.name, new.star, new.seconds, new.start_by),
     (written.name, written.star, written.seconds, written.start_by),
