@@ -1,6 +1,6 @@
 # nightplan
 
-Follows a night's observing list across the sky. It finds targets behind mountains, exposures that run into dawn and turns that would overwind the telescope's cables, and shows when a long unwinding turn makes later targets late. It can also repair a list that fails.
+Follows a night's observing list across the sky. It finds targets behind mountains, exposures that run into dawn and turns that would overwind the telescope's cables, and shows when a long unwinding turn makes later targets late. It can also repair a list that fails, and pin each row to its time.
 
     stet build
     tmp/main examples/hanle.json examples/winter.csv --date 2027-01-08
@@ -63,6 +63,24 @@ The new list has the same columns, and each cell keeps its text, apart from a ne
 
 At Hanle in winter, on four cores, 100 rows take about a second. 500 take about ten, and 300 MB of memory.
 
+## Pinning each row to its time
+    tmp/main examples/hanle.json examples/winter.csv --date 2027-01-08 --repair new.csv --pin
+
+If a row is dropped on the night, the rows after it run early, at times that weren't checked. `--pin` holds them back. As the last step of a repair, each row gets its start time as its `not_before`, rounded down to the whole minute, so a row that starts at 19:01:53 gets `19:01:00`. It works on a list that needs no repair too, but it's refused without `--repair`, with exit code 2.
+
+The rows, their order and the exit code are the same as without it. The report is the pinned list's, so its Delay column may be smaller, and "with not_before" gives the time that's in the new list. A last line counts the rows whose `not_before` was set or changed by pinning:
+
+    Pinned 6 rows.
+
+A row keeps its cell as it is, and isn't counted, in these cases:
+- Its `not_before` is already that minute, or is later in that minute, as `22:01:05` is.
+- The minute begins before the Sun's noon, which takes a polar night. It would be read as the next day's.
+- The pin would upset the night. That's rare, but the short way is judged at `not_before`, so a pin can send the mount the other way round to a star that's about 180° away. The pin is withheld if a row would then fail or start later, or if any start would move in a list that needed no repair. **Such a row can still run early,** so it's named on standard error, by its number in the report:
+
+      nightplan: #1 isn't pinned, since that would upset the night's plan
+
+Pinning usually adds less than a second. It took 19 s for 500 rows in a polar night, with every turn about 180°.
+
 ## The observing list
 This is a CSV file with a header, and a row for each exposure in the order to take them.
 
@@ -105,6 +123,7 @@ These are proved for every site and list:
 - **Each target** is accounted for, in order. It gets its whole exposure, or the obstacle that's named really is there at the second where it stops, on the lap that the mount was following. It's late by just as long as it starts after `start_by`. The list passes exactly when every exposure is whole and on time.
 - **Delays.** The turn that a delay names is the latest one that really unwound. The exposure that the target would have had is longer, or as long and sooner, and is in the dark, above the skyline and no earlier than `not_before`.
 - **The rows of a repair.** Each row of the old list is in the planned one at most once, and any that's missing is among those set aside. Its name, coordinates, exposure and `start_by` stay the same, and its `not_before` is never dropped or made earlier. A list that passes is kept as it is, with no row set aside.
+- **Pins.** Pinning keeps the planned rows and their order, and changes nothing but a `not_before`, which is never dropped or made earlier. Each row gets the minute in which it would start without pins, unless its `not_before` is later, that minute begins before noon, or it's among those withheld. A list that passed still does, and no row starts later. If the repair set no row aside, every start stays the same.
 - **A clear stretch** is clear at every second, and is the longest in the time that's searched, or the earlier in a tie. A star is never clear only if no second of that time is.
 
 This is checked on every repair, before the file is written, and a failure stops the program with a panic: the new list's text reads back as the planned rows, and passes by the rules above. The report is made from that reading.
@@ -113,9 +132,10 @@ These are only tested:
 - The positions of the stars and the Sun, and the time of the Sun's noon. The tests use the worked examples in Meeus's *Astronomical Algorithms*, and a second model of the sky in test/second_sky.py. Positions should be good to about 0.02° in this century, apart from refraction and proper motion, which are left out.
 - That every delay is found, how long it is, how many unwindings it counts, that the quicker night tracks by the same rule, and that the mount could have made the sooner exposure. Random nights are compared with a mount that has no cables.
 - Which rows a repair keeps, where it puts the others and which `not_before` it gives them. Random lists are compared with a slow model. The search goes by a quick forecast of each row, which is compared with the real visit.
+- That a pin is only withheld if it would upset the night, the lines that name such rows, and the count of pinned rows.
 - That the new list's cells keep their text, what's printed for each row that was set aside, the time that's searched for its clear stretch, and that a refusal leaves no file.
 - Reading the two files and `--start`, printing the report, and the exit code.
 
-test/audit.py runs the built program at random sites, and checks its reports against its own model of the sky and the telescope. That includes dusk and dawn, each turn, tracked wait, start and stop, lateness, the Delay column, and what a target's own unwinding cost it. test/repairs.py repairs lists at such sites, and checks that each new one passes with the same report, and accounts for every row.
+test/audit.py runs the built program at random sites, and checks its reports against its own model of the sky and the telescope. That includes dusk and dawn, each turn, tracked wait, start and stop, lateness, the Delay column, and what a target's own unwinding cost it. test/repairs.py repairs and pins lists at such sites, and checks that each new one passes with the same report, accounts for every row and has the right pins.
 
 These are checked at run time, where a failure stops the program with a panic: that no number overflows, and that each angle is finite.
