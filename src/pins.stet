@@ -67,6 +67,11 @@ spec fn is_pinned(night: Night, new: Entry, was: Entry, starts_at: Instant) -> B
 }
 
 fn follow(site: Site, night: Night, start: Instant, entries: [Entry]) -> Schedule {
+  claim result.start.at == start and result.visits.size == entries.size
+  claim every i, visit in result.visits {
+    identical(visit.target, entries[i].target) and visit.is_sound(site, night)
+  }
+
   schedule.follow(site, night, start, entries.map(entry => entry.target))
 }
 
