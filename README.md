@@ -79,6 +79,8 @@ A row keeps its cell as it is, and isn't counted, in these cases:
 
       nightplan: #1 isn't pinned, since that would upset the night's plan
 
+**A pinned list can still fail when a row is dropped.** A row can run up to 59 s early, when its star may not have cleared the skyline. The cables can also end up wound differently, so that a later row has to unwind. To be sure, check the list again without that row.
+
 Pinning usually adds less than a second. It took 19 s for 500 rows in a polar night, with every turn about 180°.
 
 ## The observing list
@@ -117,13 +119,14 @@ These are proved for every site and list:
 - **Exposures.** At each sample the target is above the skyline, the time is from dusk to dawn, and the mount faces the target from within its cable and altitude limits. Tracking never needs more than the mount's speed.
 - **Tracking through a wait.** The mount tracks exactly when the row waits for the latest star that got any exposure, the mount can follow it at every second, and the exposure wouldn't then overwind. It stays within its cable limits, altitude limits and speeds. There's no turn, and the exposure starts or is blocked at `not_before`, with the winding that the tracking led to. Whether two rows have the same coordinates is only tested.
 - **Turns.** Each one begins and ends within the limits, and has time to move and to settle. Unless its wait is tracked, an exposure starts at the first second at which it's allowed to and the mount can have settled. The only waits are for dusk and `not_before`, and a turn after a wait is no longer than it needs to be.
-- **The way to turn.** When the mount turns, it goes the short way unless that would overwind. Then none of the ways within two laps of it would expose for longer, and the cables are said to block a target only if all of those would overwind.
+- **The way to turn.** When the mount turns, it goes the short way unless that would overwind. Then no way within two full turns of the short one would expose for longer, and the cables are said to block a target only if all of those would overwind.
 - **A target lost to its own unwinding.** It's found exactly when the row would have to unwind and is blocked, and the short turn from the same time and position would get a second or more with no cable limits. The start and length are that exposure's, which keeps all the other rules for turns and exposures.
 - **Winding and time.** The winding never jumps or resets, and each target starts from the time and winding at which the one before it ended. Exposures, turns and waits add up exactly to the elapsed time.
-- **Each target** is accounted for, in order. It gets its whole exposure, or the obstacle that's named really is there at the second where it stops, on the lap that the mount was following. It's late by just as long as it starts after `start_by`. The list passes exactly when every exposure is whole and on time.
+- **Each target** is accounted for, in order. It gets its whole exposure, or the obstacle that's named really is there at the second where it stops, with the cables wound as they are then. If it starts after `start_by`, it's late by exactly the difference. The list passes exactly when every exposure is whole and on time.
 - **Delays.** The turn that a delay names is the latest one that really unwound. The exposure that the target would have had is longer, or as long and sooner, and is in the dark, above the skyline and no earlier than `not_before`.
-- **The rows of a repair.** Each row of the old list is in the planned one at most once, and any that's missing is among those set aside. Its name, coordinates, exposure and `start_by` stay the same, and its `not_before` is never dropped or made earlier. A list that passes is kept as it is, with no row set aside.
-- **Pins.** Pinning keeps the planned rows and their order, and changes nothing but a `not_before`, which is never dropped or made earlier. Each row gets the minute in which it would start without pins, unless its `not_before` is later, that minute begins before noon, or it's among those withheld. A list that passed still does, and no row starts later. If the repair set no row aside, every start stays the same.
+- **The rows of a repair.** No row is planned twice, and none goes missing without being set aside. Each row's name, coordinates, exposure and `start_by` stay the same, and its `not_before` is never dropped or made earlier. A list that passes is kept as it is, with no row set aside.
+- **Pins.** Pinning keeps the planned rows and their order, and changes nothing but a `not_before`, which is never dropped or made earlier. Each row gets the minute in which it would start without pins, unless its `not_before` is later, that minute begins before noon, or its pin is withheld. Which pins are withheld is only tested.
+- **The pinned night.** A list that passed still does, and no row starts later. If the repair set no row aside, every start stays the same. This holds because the pins are checked on every run, and withheld if they fail. It's about the whole list: nothing is proved or checked about a night on which a row is dropped.
 - **A clear stretch** is clear at every second, and is the longest in the time that's searched, or the earlier in a tie. A star is never clear only if no second of that time is.
 
 This is checked on every repair, before the file is written, and a failure stops the program with a panic: the new list's text reads back as the planned rows, and passes by the rules above. The report is made from that reading.
