@@ -1,10 +1,7 @@
 # Notes
 
 ## Open questions
-The ticket for `--pin` gives every row its start's minute. In these cases that would break a rule that must always hold, so the row keeps the `not_before` that it had, and isn't counted as pinned. Is that what you want?
-- **Its own `not_before` is later in that minute,** as 22:01:05 is in a time series. 22:01:00 would be earlier, against rule 8. The row is already held more tightly than a pin would hold it.
-- **The pin would upset the night,** against rule 7 or 9. The short way is judged at `not_before`, so a pin can send the mount the other way round to a star that's about 180° away, and a later row may then have to unwind. Such a row can still run early, so a line on standard error names it.
-- **The minute begins before the Sun's noon,** which takes a polar night. That time would mean the next day, against rule 7.
+There are none.
 
 ## Rules that must always hold
 1. No exposure looks at a mountain: the target is above the skyline at every sampled moment.
