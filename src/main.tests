@@ -382,6 +382,53 @@ test "rows with a start_by make room, but not at one another's cost" with scenar
   expect_repair(list, "--start 21:00", 1, report, fates)
 }
 
+test "a row is left out if it would make a time series start later" with scenarios {
+  list = """
+    name,ra,dec,exposure,not_before,start_by
+    WASP-12,06:30:32.8,+29:40:20,60,19:00,
+    WASP-12,06:30:32.8,+29:40:20,60,19:05,
+    WASP-12,06:30:32.8,+29:40:20,60,19:10,
+    M15,21:29:58.3,+12:10:01,600,,
+    """
+  report = """
+    #  Target   Wait  Turn     Start  Delay  Exposed     Az    Alt  Cable  Result
+    1  WASP-12   389   116  19:00:00      0       60  73.2°  32.2°  73.2°  ok
+    2  WASP-12   240     0  19:05:00      0       60  73.6°  33.2°  73.7°  ok
+    3  WASP-12   240     0  19:10:00      0       60  74.1°  34.2°  74.2°  ok
+
+    From 18:51:35 to 19:11:00, with 38342 s left before dawn
+    180 s exposing + 116 s turning + 869 s waiting = 1165 s elapsed
+    3 complete, 0 interrupted, 0 blocked; 0 late
+    """
+  fates = """
+    Row 4 M15: left out. It's clear for longest from 18:51:35 to 19:03:54 (739 s).
+    """
+  expect_repair(list, "", 1, report, fates)
+}
+
+test "a row that isn't in a series may be pushed past its not_before" with scenarios {
+  list = """
+    name,ra,dec,exposure,not_before,start_by
+    WASP-12,06:30:32.8,+29:40:20,60,19:00,
+    WASP-12,06:30:32.8,+29:40:20,60,,
+    M15,21:29:58.3,+12:10:01,600,,
+    """
+  report = """
+    #  Target   Wait  Turn     Start  Delay  Exposed      Az    Alt   Cable  Result
+    1  M15         0   125  18:53:40      0      600  267.1°  27.6°  -91.5°  ok
+    2  WASP-12     0   176  19:06:36      0       60   73.8°  33.5°   73.9°  ok
+    3  WASP-12     0     0  19:07:36      0       60   73.9°  33.7°   74.0°  ok
+
+    From 18:51:35 to 19:08:36, with 38486 s left before dawn
+    720 s exposing + 301 s turning + 0 s waiting = 1021 s elapsed
+    3 complete, 0 interrupted, 0 blocked; 0 late
+    """
+  fates = """
+    Row 3 M15: now #1.
+    """
+  expect_repair(list, "", 0, report, fates)
+}
+
 test "a repair may leave every row out" with scenarios {
   list = """
     name,ra,dec,exposure
