@@ -93,6 +93,54 @@ test "a repair is the same as the slow model's, and passes" (seed: u64) {
   expect model.visits(repair.entries).all(is_good)
 }
 
+fn is_in_series(targets: [Target], row: Int) -> Bool {
+  timed = targets.count(other => other.not_before is not none and other.star == targets[row].star)
+  targets[row].not_before is not none and timed >= 2
+}
+
+// A row that was set aside, and the new list just before and just after it had its turn.
+data Turn { row: Int, before: List<Entry>, after: List<Entry> }
+
+// A turn only adds its own row, so the turns can be undone from the last to the first.
+fn turns_of(repair: Repair, targets: [Target]) -> List<Turn> {
+  var turns = List<Turn>(), after = copy repair.entries
+  for row in reverse repair.set_aside.sorted_by(row => targets[row].start_by is none) {
+    before = after.filter(entry => entry.row != row)
+    turns.push(Turn { row, before, after })
+    after = before
+  }
+
+  turns
+}
+
+// Timed rows of a few stars, with pauses, until nearly dawn. Later rows have to go among them.
+fn random_timed_rows(edit rng: random.Rng) -> List<Target> {
+  stars = [regulus, regulus, random_star(edit rng), random_star(edit rng)]
+  var targets = List<Target>()
+  for at in midnight + rng.below(400)..half_hour.dawn by 200 + rng.below(300) {
+    star = one_of(edit rng, stars)
+    targets.push(Target { name: "timed", star, seconds: 1 + rng.below(60), not_before: at })
+  }
+
+  targets
+}
+
+test "putting a row back never makes another row of a series start later" (seed: u64) {
+  var rng = random.new(seed)
+  model = Model { site: random_site(edit rng), start: midnight - 200 + rng.below(400) }
+  targets = random_timed_rows(edit rng) + random_targets(edit rng)
+  for turn in turns_of(plan(model.site, half_hour, model.start, targets), targets) {
+    place = turn.after.find_where(entry => entry.row == turn.row) else continue
+    var others = model.visits(turn.after)
+    others.remove(place)
+    for i, was in model.visits(turn.before) {
+      if is_in_series(targets, turn.before[i].row) {
+        expect others[i].exposure.start <= was.exposure.start
+      }
+    }
+  }
+}
+
 fn row(star: Coordinates, seconds: Int, start_by: Instant? = none) -> Target {
   Target { name: "x", star, seconds, start_by }
 }
