@@ -15,6 +15,7 @@ There are none.
 9. Repairing a list that already passes keeps its order and its times.
 10. No refusal changes a file or leaves one behind.
 11. Pinning never changes which rows are in the repaired list, or their order.
+12. Putting a row back never makes another row of a series start later.
 
 ## Other rules
 - The telescope keeps to the list's order. It skips a hidden target without turning or losing time, and never waits for it to rise or comes back to it. An exposure that meets an obstacle stops there, and isn't resumed.
@@ -42,6 +43,7 @@ There are none.
 - A quoted cell may have several lines, but not with as many commas as a row and a bare whole number between them. That's refused, since it's how two stray quotes, such as ditto marks, would hide a target.
 - A repair numbers the rows as the report does, so a spreadsheet's empty rows aren't counted, even toward the limit of 500. They aren't copied to the new list.
 - A row that's being put back gets one try at each place. If it's good there as written, or at the earliest minute that makes it good, but spoils another row, no later minute is tried at that place.
+- A row is in a series even if the rest of that series is left out. A series row that was itself set aside is put back like any other, so it may get a later `not_before`.
 - The 30° is only asked of a row while it's being put back. A row that's put back after it may move it lower.
 - A star that's clear for just one sampled second has a stretch of 0 s. A row whose `not_before` is after dawn is never clear from that time on.
 - The new list keeps the old one's header text, byte-order mark and kind of line ending. Cells are only quoted where they have to be.

@@ -45,8 +45,10 @@ A target can also be lost to its own unwinding, if it sets or meets dawn during 
 This writes a list that passes to new.csv. A row is *good* if it gets its whole exposure and isn't late, and exposures are never shortened.
 
 1. **It keeps what works.** Each row in turn goes at the end of the new list if it's good there, and is otherwise set aside. A row with a `start_by` makes room if it can, by setting aside the fewest rows at the end instead. None of those may have a `start_by`.
-2. **It puts the others back,** those with a `start_by` first. Each takes the latest place at which it's good and the other rows stay good. Where it isn't good as written, it's tried with a later `not_before`, which is the earliest whole minute that makes it good there.
+2. **It puts the others back,** those with a `start_by` first. Each takes the latest place at which it's good and harms no other row. Where it isn't good as written, it's tried with a later `not_before`, which is the earliest whole minute that makes it good there.
 3. **It prefers high stars.** A row that's being put back first has to stand at 30° or higher throughout its exposure. If no place serves, it's tried again without that, and then it's left out.
+
+A row is *harmed* if it's no longer good, or if it's in a series and starts later than it did. Other rows may be pushed later. A row is in a *series* if it has a `not_before` in your list, and so does another row there with the same coordinates.
 
 The rows are placed one at a time, so **this can leave out a row that a cleverer order would fit.**
 

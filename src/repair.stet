@@ -46,6 +46,7 @@ pub fn plan(site: Site, night: Night, start: Instant, targets: [Target]) -> Repa
     night,
     parked: State { at: start, pointing: site.mount.parked },
     courses: parallel.map(targets, each => Course(site, night, each.star, max(start, night.dusk))),
+    in_series: List.filled_by(targets.size, row => is_series_row(targets, row)),
   }
 
   var entries = planner.keep_what_works(rows)
@@ -92,8 +93,28 @@ pub spec fn is_version_of(new: Target, written: Target) -> Bool {
     }
 }
 
-// `courses` has one for each row of the old list.
-type Planner { mount: Mount, night: Night, parked: State, courses: List<Course> }
+// The row has a `not_before` in the old list, and so does another there with the same coordinates.
+fn is_series_row(targets: [Target], row: Int) -> Bool {
+  if targets[row].not_before is none { return false }
+  for other, target in targets {
+    if other != row
+        and target.not_before is not none
+        and target.star.is_same_as(targets[row].star) {
+      return true
+    }
+  }
+
+  false
+}
+
+// `courses` and `in_series` have an item for each row of the old list.
+type Planner {
+  mount: Mount,
+  night: Night,
+  parked: State,
+  courses: List<Course>,
+  in_series: List<Bool>,
+}
 
 // How the row leaves the telescope, or none if it isn't good.
 fn Planner.good_end(self, from: State, entry: Entry) -> State? {
@@ -157,7 +178,7 @@ fn Planner.put_back(self, entry: Entry, edit entries: List<Entry>) {
   for demand in [Demand.stays_high, Demand.nothing_more] {
     for place in reverse 0..states.size {
       (fitted, end) = @fit(states[place], entry, demand) else continue
-      if @are_good(end, entries[place..]) {
+      if @are_unharmed(end, entries[place..], states[place + 1..]) {
         entries.insert(place, fitted)
         return
       }
@@ -194,8 +215,14 @@ fn Planner.demanded_end(self, from: State, entry: Entry, demand: Demand) -> Stat
   if is_met { end } else { none }
 }
 
-fn Planner.are_good(self, from: State, entries: [Entry]) -> Bool {
+// Each row is still good, and none in a series starts later. `old_ends` says how each of them left
+// the telescope before. A good row's exposure is whole, so it starts later just if it ends later.
+fn Planner.are_unharmed(self, from: State, entries: [Entry], old_ends: [State]) -> Bool {
   var state = from
-  for entry in entries { state = @good_end(state, entry) else return false }
+  for i, entry in entries {
+    state = @good_end(state, entry) else return false
+    if @in_series[entry.row] and state.at > old_ends[i].at { return false }
+  }
+
   true
 }

@@ -22,6 +22,12 @@ fn Model.is_good_after(self, earlier: [Entry], entry: Entry) -> Bool {
 
 fn has_deadline(entry: Entry) -> Bool { entry.target.start_by is not none }
 
+fn is_in_series(targets: [Target], row: Int) -> Bool {
+  timed_rows =
+    targets.count(other => other.not_before is not none and other.star == targets[row].star)
+  targets[row].not_before is not none and timed_rows >= 2
+}
+
 fn Model.repair(self, targets: [Target]) -> Repair {
   var entries = List<Entry>(), aside = List<Entry>()
   for row, target in targets {
@@ -41,13 +47,21 @@ fn Model.repair(self, targets: [Target]) -> Repair {
 
   aside.sort_by(entry => entry.row)
   for entry in aside.filter(has_deadline) + aside.filter(entry => not has_deadline(entry)) {
-    entries = @put_back(entries, entry, 30_000) else @put_back(entries, entry, -90_000) else entries
+    entries = @put_back(targets, entries, entry, 30_000)
+      else @put_back(targets, entries, entry, -90_000)
+      else entries
   }
 
   Repair { entries, set_aside: aside.map(entry => entry.row) }
 }
 
-fn Model.put_back(self, entries: [Entry], entry: Entry, lowest: Int) -> List<Entry>? {
+fn Model.put_back(
+  self,
+  targets: [Target],
+  entries: [Entry],
+  entry: Entry,
+  lowest: Int,
+) -> List<Entry>? {
   var versions: List<Entry> = [entry]
   for at in midnight - 300..=half_hour.dawn by 60 {
     if entry.target.not_before is some(had) and at <= had { continue }
@@ -60,11 +74,31 @@ fn Model.put_back(self, entries: [Entry], entry: Entry, lowest: Int) -> List<Ent
       is_good(visit) and visit.exposure.path.all(pointing => pointing.altitude >= lowest)
     }) else continue
 
-    tried = entries[..place] + [version] + entries[place..]
-    if @visits(tried).all(is_good) { return tried }
+    if @with_row(targets, entries, place, version) is some(tried) { return tried }
   }
 
   none
+}
+
+// The list with this row at `place`, unless a row isn't good there or one in a series starts later.
+fn Model.with_row(
+  self,
+  targets: [Target],
+  entries: [Entry],
+  place: Int,
+  entry: Entry,
+) -> List<Entry>? {
+  tried = entries[..place] + [entry] + entries[place..]
+  visits = @visits(tried)
+  if not visits.all(is_good) { return none }
+  for i, was in @visits(entries) {
+    now = visits[if i < place { i } else { i + 1 }]
+    if is_in_series(targets, entries[i].row) and now.exposure.start > was.exposure.start {
+      return none
+    }
+  }
+
+  tried
 }
 
 fn random_targets(edit rng: random.Rng) -> List<Target> {
@@ -91,11 +125,6 @@ test "a repair is the same as the slow model's, and passes" (seed: u64) {
   repair = plan(model.site, half_hour, model.start, targets)
   expect repair == model.repair(targets)
   expect model.visits(repair.entries).all(is_good)
-}
-
-fn is_in_series(targets: [Target], row: Int) -> Bool {
-  timed = targets.count(other => other.not_before is not none and other.star == targets[row].star)
-  targets[row].not_before is not none and timed >= 2
 }
 
 // A row that was set aside, and the new list just before and just after it had its turn.
@@ -164,6 +193,19 @@ test "a row with a start_by is put back before one without" {
   timed = Target { ..row(regulus, 600, midnight + 1000), not_before: midnight + 1000 }
   targets = [timed, row(regulus, 700), row(regulus, 700, midnight + 200)]
   expect order_of(planned(targets)) == [2, 0]
+}
+
+fn timed_row(star: Coordinates, seconds_after_midnight: Int) -> Target {
+  Target { ..row(star, 60), not_before: midnight + seconds_after_midnight }
+}
+
+test "a series takes two rows of the old list with one star, each with its own not_before" {
+  // The long row only fits at the front, where it makes the first row start later.
+  rows: List<Target> = [timed_row(regulus, 800), timed_row(sirius, 1700), row(regulus, 1000)]
+  expect order_of(planned(rows)) == [2, 0, 1]
+
+  // The second row of a series counts even if it's left out.
+  expect order_of(planned(rows + [timed_row(regulus, 5000)])) == [0, 1]
 }
 
 // It's at 30 degrees some minutes after midnight.
