@@ -798,3 +798,19 @@ test "a list with no row to pin gains no column" with scenarios {
     expect read_file("new") == "name,ra,dec,exposure\n"
   })
 }
+
+// A check, a repair and a pinning all refuse the rows, with no report and no file.
+fn expect_refused(rows: Str, message: Str) {
+  with_tool(() => {
+    write_file("list", "{full_header}\n{rows}\n")
+    expect run_command(each(tonight, repair_it, "{repair_it} --pin")) == refusal("list: {message}")
+    expect read_file("new") is none
+  })
+}
+
+test "a coordinate that has lost its first part is refused" with scenarios {
+  expect_refused(
+    "Rigel,14:32.3,-08:12:06,600,05:00,",
+    "line 2: ra may have lost its hours: give all three parts, like 05:34:31.9",
+  )
+}
