@@ -60,6 +60,30 @@ test "coordinates are the same however they're written, and not if their last di
   expect not star.is_same_as(star_of("{ra},-{dec}00000001"))
 }
 
+test "a coordinate that loses any one part is refused, if what's left has decimals" (
+  whole: Hour,
+  minute: Minute,
+  second: Minute,
+  decimals: u8,
+) {
+  first = whole.zero_pad(2)
+  last = "{second.zero_pad(2)}.{decimals}"
+  sign = each("", "+", "-")
+  intact = "{first}:{minute}:{last}"
+  expect row_complaint("x,{intact},{sign}{intact},1,,") == "accepted"
+
+  mangled = each("{minute}:{last}", "{first}:{last}", "{first}:{minute}.{decimals}")
+  expect row_complaint("x, {mangled} ,0,1,,")
+    == "3: ra may have lost its hours: give all three parts, like 05:34:31.9"
+  expect row_complaint("x,0,{sign}{mangled},1,,")
+    == "3: dec may have lost its degrees: give all three parts, like +22:00:52"
+}
+
+test "two parts are read if they have no colon, or no decimal point" {
+  expect star_of("05 34.5,-22 01.5").is_same_as(star_of("05:34:30,-22:01:30"))
+  expect star_of("05:34,+22:01").is_same_as(star_of("05:34:00,+22:01:00"))
+}
+
 test "a bad header is refused" {
   expect complaint("") == "1: the column \"name\" is missing"
   expect complaint("name,ra,dec\n") == "1: the column \"exposure\" is missing"
