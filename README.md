@@ -98,6 +98,8 @@ This is a CSV file with a header, and a row for each exposure in the order to ta
 | `start_by` | Optional. The target is late if it starts after this time |
 | `note` | Optional, and ignored |
 
+An `ra` or `dec` that has just one colon and also a decimal point is refused, since a spreadsheet can save `05:14:32.3` as `14:32.3`. Give all three parts. Two parts are still read in the forms `05 34.5` and `+22:01`.
+
 For a time series, give each row the same `ra` and `dec`, and its own `not_before`. The mount keeps tracking through the pauses, with no turn and no time to settle, unless its limits or the cables rule that out. Then it stands still and turns, as it does for a new target.
 
 ## The site

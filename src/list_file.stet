@@ -67,10 +67,7 @@ fn has_swallowed_row(cell: Str, columns: Int) -> Bool {
 fn read_target(row: csv.Reader, night: Night) -> Target {
   name = cell(row, "name")
   if name.is_empty() { fail invalid(row, "name is blank") }
-  right_ascension = parse_right_ascension(cell(row, "ra"))
-    else fail invalid(row, "ra must be hours like 05:34:31.9, or degrees from 0 to below 360")
-  declination = parse_declination(cell(row, "dec"))
-    else fail invalid(row, "dec must be from -90 to 90 degrees, like +22:00:52 or 22.014")
+  star = read_star(row)
   seconds = parse_seconds(cell(row, "exposure"))
     else fail invalid(row, "exposure must be a whole number of seconds, from 1 up")
 
@@ -80,7 +77,31 @@ fn read_target(row: csv.Reader, night: Night) -> Target {
     fail invalid(row, "start_by is earlier than not_before")
   }
 
-  Target { name, star: Coordinates { right_ascension, declination }, seconds, not_before, start_by }
+  Target { name, star, seconds, not_before, start_by }
+}
+
+fn read_star(row: csv.Reader) -> Coordinates {
+  ra = cell(row, "ra")
+  if may_have_lost_a_part(ra) {
+    fail invalid(row, "ra may have lost its hours: give all three parts, like 05:34:31.9")
+  }
+
+  right_ascension = parse_right_ascension(ra)
+    else fail invalid(row, "ra must be hours like 05:34:31.9, or degrees from 0 to below 360")
+
+  dec = cell(row, "dec")
+  if may_have_lost_a_part(dec) {
+    fail invalid(row, "dec may have lost its degrees: give all three parts, like +22:00:52")
+  }
+
+  declination = parse_declination(dec)
+    else fail invalid(row, "dec must be from -90 to 90 degrees, like +22:00:52 or 22.014")
+  Coordinates { right_ascension, declination }
+}
+
+// A spreadsheet can take 05:14:32.3 for a time, and save it as 14:32.3.
+fn may_have_lost_a_part(coordinate: Str) -> Bool {
+  coordinate.count(":") == 1 and coordinate.has('.')
 }
 
 fn read_time(row: csv.Reader, column: Str, night: Night) -> Instant? {
@@ -113,7 +134,7 @@ fn parse_signed_sexagesimal(text: Str) -> F64? {
   parse_sexagesimal(text.trim_prefix("+"))
 }
 
-// Reads 12:34:56.7 or 12:34.9, with colons or spaces.
+// Reads two or three parts, with colons or spaces, such as 12:34:56.7 or 12 34.9.
 fn parse_sexagesimal(text: Str) -> F64? {
   parts = if text.has(':') { text.split(':').list() } else { text.words().list() }
   match parts {
