@@ -814,3 +814,22 @@ test "a coordinate that has lost its first part is refused" with scenarios {
     "line 2: ra may have lost its hours: give all three parts, like 05:34:31.9",
   )
 }
+
+test "a start_by that's over an hour after dawn is refused" with scenarios {
+  expect_refused(
+    "M45,03:47:24,+24:07:00,14400,,\nM1,05:34:31.9,+22:00:52,600,,{each("09:30", "06:50:03")}",
+    "line 3: start_by is over an hour after dawn (05:50:02): times are on the 24-hour clock",
+  )
+}
+
+test "a start_by just an hour after dawn is accepted, as are two plain parts" with scenarios {
+  report = """
+    #  Target  Wait  Turn     Start  Delay  Exposed     Az    Alt  Cable  Result
+    1  M1         0   102  18:53:17      0      600  87.2°  39.4°  88.5°  ok
+
+    From 18:51:35 to 19:03:17, with 38805 s left before dawn
+    600 s exposing + 102 s turning + 0 s waiting = 702 s elapsed
+    1 complete, 0 interrupted, 0 blocked; 0 late
+    """
+  expect_report(hanle, "M1,05 34.5,+22:01,600,,06:50:02", "", 0, report)
+}
