@@ -14,6 +14,11 @@ const byte_order_mark = "\u{feff}"
 
 // The list's clock times are taken to be in `night`.
 pub fn parse(text: Str, night: Night) -> List<Target> {
+  // No list is accepted with a deadline that's more than an hour after dawn.
+  claim if succeeds {
+    every target in result { (target.start_by else night.dawn) <= night.dawn + 3600 }
+  }
+
   read_rows(text, night) catch csv.ParseError(e) {
     fail Invalid { line: e.line, message: "{e.kind.message()}" }
   }

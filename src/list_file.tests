@@ -101,6 +101,28 @@ test "a bad row is refused, with its line" {
   expect row_complaint("x,0,0").starts_with("3: ")
 }
 
+test "a start_by is refused just if it's over an hour after dawn, and a not_before never is" (
+  dawn: Second,
+  second: Second,
+) {
+  night = Night { ..ten_hours, dusk: ten_hours.noon, dawn: ten_hours.noon + dawn }
+  since_noon = each(second, dawn + 3600, dawn + 3601) % 86_400
+  shown = night.clock(night.noon + since_noon)
+  list = "name,ra,dec,exposure,not_before,start_by\nx,0,0,1"
+  expect parse("{list},{shown},", night) succeeds
+
+  text = "{list},{each("", shown)},{shown}"
+  if since_noon <= dawn + 3600 {
+    expect parse(text, night)[0].start_by == night.noon + since_noon
+  } else {
+    expect parse(text, night) fails Invalid { line: 2, .. }
+  }
+}
+
+test "the 24-hour clock is named even if not_before has the same slip" {
+  expect row_complaint("x,0,0,1,{each("09:00", "10:00")},09:30").ends_with("on the 24-hour clock")
+}
+
 test "ditto marks can't join two rows into one" {
   notes = "name,ra,dec,exposure,note\nM1,83.6,22,60,red\nM2,323.4,-1,60,\"\nM3,205.5,28,60,\"\n"
   names = "name,ra,dec,exposure\nM1,83.6,22,60\n\",83.6,22,120\n\",83.6,22,240\n"
