@@ -100,6 +100,8 @@ This is a CSV file with a header, and a row for each exposure in the order to ta
 
 An `ra` or `dec` that has just one colon and also a decimal point is refused, since a spreadsheet can save `05:14:32.3` as `14:32.3`. Give all three parts. Two parts are still read in the forms `05 34.5` and `+22:01`.
 
+Times are on the 24-hour clock. A `start_by` that's more than 3600 s after dawn is refused, which catches `09:30` written for `21:30`. **Not every 12-hour time can be caught.** If dawn is at 05:50, then `06:30` written for `18:30` is accepted, and is no deadline. A `not_before` isn't checked in this way.
+
 For a time series, give each row the same `ra` and `dec`, and its own `not_before`. The mount keeps tracking through the pauses, with no turn and no time to settle, unless its limits or the cables rule that out. Then it stands still and turns, as it does for a new target.
 
 ## The site

@@ -11,6 +11,7 @@ const required_columns: List<Text> = ["name", "ra", "dec", "exposure"]
 const optional_columns: List<Text> = ["not_before", "start_by", "note"]
 const separators = ascii_set(",\n")
 const byte_order_mark = "\u{feff}"
+const max_seconds_after_dawn = 3600
 
 // The list's clock times are taken to be in `night`.
 pub fn parse(text: Str, night: Night) -> List<Target> {
@@ -77,7 +78,7 @@ fn read_target(row: csv.Reader, night: Night) -> Target {
     else fail invalid(row, "exposure must be a whole number of seconds, from 1 up")
 
   not_before = read_time(row, "not_before", night)
-  start_by = read_time(row, "start_by", night)
+  start_by = read_deadline(row, night)
   if not_before is some(earliest) and start_by is some(latest) and latest < earliest {
     fail invalid(row, "start_by is earlier than not_before")
   }
@@ -107,6 +108,14 @@ fn read_star(row: csv.Reader) -> Coordinates {
 // A spreadsheet can take 05:14:32.3 for a time, and save it as 14:32.3.
 fn may_have_lost_a_part(coordinate: Str) -> Bool {
   coordinate.count(":") == 1 and coordinate.has('.')
+}
+
+// On the 12-hour clock, 09:30 would be read as the next morning, and so be no deadline at all.
+fn read_deadline(row: csv.Reader, night: Night) -> Instant? {
+  deadline = try read_time(row, "start_by", night)
+  if deadline <= night.dawn + max_seconds_after_dawn { return deadline }
+  dawn = night.clock(night.dawn)
+  fail invalid(row, "start_by is over an hour after dawn ({dawn}): times are on the 24-hour clock")
 }
 
 fn read_time(row: csv.Reader, column: Str, night: Night) -> Instant? {

@@ -163,6 +163,21 @@ def run(site, targets, start=None):
     return subprocess.run(command, capture_output=True, encoding="utf-8")
 
 
+def mend_deadlines(site, night, targets):
+    """Checks that the first start_by over an hour after dawn is refused, and mends all such rows."""
+    latest = night.dawn + 3600
+    slips = [i for i, target in enumerate(targets) if (target.start_by or latest) > latest]
+    if slips:
+        result = run(site, targets)
+        assert (result.returncode, result.stdout) == (2, "")
+        assert re.search(f"line {slips[0] + 2}: start_by .* 24-hour clock", result.stderr), result.stderr
+        seen["start_by refused"] += 1
+
+    for i in slips:
+        is_held_later = (targets[i].not_before or latest) > latest
+        targets[i] = targets[i]._replace(start_by=None if is_held_later else latest)
+
+
 # In the model below, `lean` is 1 to give the telescope the benefit of the slack, or -1 to deny it.
 
 
@@ -479,6 +494,7 @@ def audit(seed, count):
     asked = rng.choice([None, rng.randint(site.noon, night.dawn), rng.randint(*night)])
     start = night.dusk if asked is None else asked
     targets = draw_targets(rng, site, max(start, night.dusk), count)
+    mend_deadlines(site, night, targets)
     result = run(site, targets, asked)
     assert audit_night(site, result) == night
     _, table, *findings, summary = result.stdout.split("\n\n")
@@ -531,6 +547,6 @@ if __name__ == "__main__":
 
     # An audit that no longer reached one of these would pass without checking it.
     assert seen["rows"] > 100_000
-    others = ["no night", "wait", "LATE", "INTERRUPTED", "unwinds", "delay ends"]
+    others = ["no night", "wait", "LATE", "INTERRUPTED", "unwinds", "delay ends", "start_by refused"]
     for case in [*CAUSES, *COSTS, *PAUSES, *LOSSES, *others]:
         assert seen[case], f"no case of {case} came up"

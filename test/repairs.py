@@ -8,7 +8,7 @@ import subprocess
 import sys
 from collections import Counter
 
-from audit import Site, audit_night, clock, draw_targets, run
+from audit import Site, audit_night, clock, draw_targets, mend_deadlines, run
 
 seen = Counter()  # How often each fate came up.
 pins = Counter()  # The same, for what pinning did with a row.
@@ -82,7 +82,9 @@ def check(seed):
         return
 
     start = rng.randint(site.noon, night.dawn)
-    run(site, draw_targets(rng, site, max(start, night.dusk), 20), start)
+    targets = draw_targets(rng, site, max(start, night.dusk), 20)
+    mend_deadlines(site, night, targets)
+    run(site, targets, start)
     old = [{**row, "name": f"star {number}"} for number, row in enumerate(read("list.csv"), 1)]
     write("list.csv", old)
 
