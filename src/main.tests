@@ -716,6 +716,53 @@ test "several rows may be pinned to one minute" with scenarios {
   expect_pinned(list, "--start 23:56", 0, report, fates, new)
 }
 
+test "a row whose star rises within its minute is pinned to its second" with scenarios {
+  list = """
+    name,ra,dec,exposure,not_before,start_by
+    M45,03:47:24,+24:07:00,2640,,
+    M44,08:40:24,+19:40:00,600,,
+    """
+  report = """
+    #  Target  Wait  Turn     Start  Delay  Exposed      Az    Alt   Cable  Result
+    1  M45        0   113  19:01:53      0     2640  102.6°  64.5°  116.6°  ok
+    2  M44        0   135  19:48:08      0      600   73.8°  11.2°   75.1°  ok
+
+    From 19:00:00 to 19:58:08, with 35514 s left before dawn
+    3240 s exposing + 248 s turning + 0 s waiting = 3488 s elapsed
+    2 complete, 0 interrupted, 0 blocked; 0 late
+    """
+  fates = """
+    Nothing to repair.
+    Pinned 2 rows.
+    """
+  new = """
+    name,ra,dec,exposure,not_before,start_by
+    M45,03:47:24,+24:07:00,2640,19:01:00,
+    M44,08:40:24,+19:40:00,600,19:48:08,
+    """
+  expect_pinned(list, "--start 19:00", 0, report, fates, new)
+}
+
+test "a row that's pinned to its second waits for it, even if another is dropped" with scenarios {
+  m44 = "M44,08:40:24,+19:40:00,600,19:48:08,"
+  report = """
+    #  Target  Wait  Turn     Start  Delay  Exposed      Az    Alt   Cable  Result
+    1  M45      247   113  19:01:00      0     2640  102.4°  64.3°  116.2°  ok
+    2  M44       54   134  19:48:08      0      600   73.8°  11.2°   75.1°  ok
+
+    From 18:55:00 to 19:58:08, with 35514 s left before dawn
+    3240 s exposing + 247 s turning + 301 s waiting = 3788 s elapsed
+    2 complete, 0 interrupted, 0 blocked; 0 late
+    """
+  with_tool(() => {
+    write_file("list", "{full_header}\nM45,03:47:24,+24:07:00,2640,19:01:00,\n{m44}\n")
+    expect run_command("{tonight} --start 18:55")
+      == CommandResult { stdout: "{heading}\n\n{report}\n" }
+    write_file("list", "{full_header}\n{m44}\n")
+    expect run_command("{tonight} --start 19:00").exit_code == 0
+  })
+}
+
 test "--pin is refused without --repair" with scenarios {
   with_tool(() => {
     result = run_command("{tonight} --pin")
