@@ -43,7 +43,7 @@ spec fn is_longest(found: Stretch?, site: Site, star: Coordinates, from: Int, en
     }
 }
 
-spec fn is_clear_throughout(site: Site, star: Coordinates, first: Int, last: Int) -> Bool {
+pub spec fn is_clear_throughout(site: Site, star: Coordinates, first: Int, last: Int) -> Bool {
   every at in first..=last { is_clear(site, star, at) }
 }
 

@@ -2,6 +2,7 @@
 //
 // A pin isn't always free. The short way is judged at `not_before`, so a pin can send the mount the
 // other way round, and change the rest of the night. That's why pins are tried before they're kept.
+import ./clear { is_clear_throughout }
 import ./night { Night }
 import ./repair { Entry, Repair, is_version_of }
 import ./schedule { Schedule }
@@ -42,6 +43,19 @@ pub fn pin(site: Site, night: Night, start: Instant, repair: Repair) -> Pinned {
     }
   }
 
+  // However early a pinned row comes to run, its star is clear. Only a row whose pin is withheld or
+  // would be before noon goes without.
+  claim if follow(site, night, start, repair.entries).is_as_planned() {
+    every i, visit in follow(site, night, start, result.entries).visits {
+      result.withheld.has(i)
+        or if visit.target.not_before is some(held) {
+          is_clear_throughout(site, visit.target.star, held, visit.exposure.start)
+        } else {
+          minute_of(night, visit.exposure.start) < night.noon
+        }
+    }
+  }
+
   unpinned = follow(site, night, start, repair.entries)
   starts = unpinned.visits.map(visit => visit.exposure.start)
   pinner = Pinner {
@@ -61,9 +75,13 @@ pub fn pin(site: Site, night: Night, start: Instant, repair: Repair) -> Pinned {
 // The `not_before` is the minute in which the row starts, unless it was already later than that, or
 // the minute begins before noon.
 spec fn is_pinned(night: Night, new: Entry, was: Entry, starts_at: Instant) -> Bool {
-  minute = (starts_at + night.utc_offset).floor_div(60) * 60 - night.utc_offset
+  minute = minute_of(night, starts_at)
   if minute < (was.target.not_before else night.noon) { return identical(new, was) }
   new.target.not_before is some(at) and at == minute
+}
+
+spec fn minute_of(night: Night, at: Instant) -> Int {
+  (at + night.utc_offset).floor_div(60) * 60 - night.utc_offset
 }
 
 fn follow(site: Site, night: Night, start: Instant, entries: [Entry]) -> Schedule {

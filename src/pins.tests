@@ -1,5 +1,7 @@
-import ./fixtures { dubhe, half_hour, hanle, midnight, regulus, sirius }
+import ./angles { Direction }
+import ./fixtures { castor, dubhe, half_hour, hanle, midnight, regulus, sirius }
 import ./sky { Coordinates }
+import ./skyline { Skyline }
 import ./visit { Target }
 
 fn row(star: Coordinates, seconds: Int, not_before: Instant? = none) -> Target {
@@ -63,4 +65,33 @@ test "a pin may send the mount the other way, if every row keeps its time" {
   var site = hanle()
   site.mount.altitude.speed = 100
   expect from_dusk([crossing], site) == (["00:05:00"], [])
+}
+
+type Barrier = ridge | altitude_limit
+
+// Regulus is rising, and is first clear at this second.
+fn site_where_regulus_clears(barrier: Barrier, at: Instant) -> Site {
+  var site = hanle()
+  altitude = sky.star_direction(site.place, regulus, at).altitude
+  match barrier {
+    :ridge => site.skyline = Skyline([Direction { azimuth: 0, altitude: altitude - 1 }])
+    :altitude_limit => site.mount.altitude.min = altitude
+  }
+
+  site
+}
+
+test "a pinned star that has only just risen is still exposed if the row before is dropped" {
+  filler = row(castor, each(100, 120, 140))
+  starts_at = schedule.follow(hanle(), half_hour, midnight, [
+    filler,
+    row(regulus, 60),
+  ]).visits[1].exposure.start
+  site = site_where_regulus_clears(each(Barrier.all), starts_at - each(0, 5, 30))
+  own_time: Instant? = each(none, starts_at - 10, starts_at - 70)
+
+  repaired = repair.plan(site, half_hour, midnight, [filler, row(regulus, 60, own_time)])
+  pinned = pin(site, half_hour, midnight, repaired)
+  expect repaired.set_aside.is_empty()
+  expect follow(site, half_hour, midnight, pinned.entries[1..]).is_as_planned()
 }
