@@ -16,6 +16,7 @@ There are none.
 10. No refusal changes a file or leaves one behind.
 11. Pinning never changes which rows are in the repaired list, or their order.
 12. Putting a row back never makes another row of a series start later.
+13. Unless its pin is withheld or would be before noon, a pinned list's row is clear from its `not_before` to its start.
 
 ## Other rules
 - The telescope keeps to the list's order. It skips a hidden target without turning or losing time, and never waits for it to rise or comes back to it. An exposure that meets an obstacle stops there, and isn't resumed.
@@ -49,5 +50,6 @@ There are none.
 - The new list keeps the old one's header text, byte-order mark and kind of line ending. Cells are only quoted where they have to be.
 - If a repair's report can't be written, the exit code is 2 and the new list is removed, since nothing would name the rows that were left out. A reader that just stops early, as `head` does, leaves it in place.
 - Pins upset the night if any row would no longer be good, or would start later than it does without `--pin`. In a list that needed no repair, no row may start sooner either. If they don't upset it, every row gets its pin. Otherwise a row only goes without if its pin, with those of the rows before it, would do so.
-- A row that starts in the same minute as dusk or `--start` is pinned to that minute too, even though it's earlier.
+- A row that starts in the same minute as dusk or `--start` is pinned to that minute too, even though it's earlier. Its star has to be clear from that minute on, or it gets its second.
+- A row whose pin to the second is withheld keeps the `not_before` that it had, and doesn't get its minute instead.
 - With `--pin`, a "Row" line only says "with not_before" if the repair itself gave the row one.

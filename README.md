@@ -70,18 +70,20 @@ At Hanle in winter, on four cores, 100 rows take about a second. 500 take about 
 
 If a row is dropped on the night, the rows after it run early, at times that weren't checked. `--pin` holds them back. As the last step of a repair, each row gets its start time as its `not_before`, rounded down to the whole minute, so a row that starts at 19:01:53 gets `19:01:00`. It works on a list that needs no repair too, but it's refused without `--repair`, with exit code 2.
 
+A row is pinned to its start's very second, unless its star is clear at every second from that minute, or from its own later `not_before` in that minute, to its start. So a row that starts at 19:48:08, just after its star has risen over the ridge, gets `19:48:08`. That pin is counted, or withheld, like any other.
+
 The rows, their order and the exit code are the same as without it. The report is the pinned list's, so its Delay column may be smaller, and "with not_before" gives the time that's in the new list. A last line counts the rows whose `not_before` was set or changed by pinning:
 
     Pinned 6 rows.
 
 A row keeps its cell as it is, and isn't counted, in these cases:
-- Its `not_before` is already that minute, or is later in that minute, as `22:01:05` is.
-- The minute begins before the Sun's noon, which takes a polar night. It would be read as the next day's.
+- Its `not_before` is already that minute, or is later in that minute, as `22:01:05` is, and its star is clear from then to its start.
+- It has no `not_before`, and the minute begins before the Sun's noon, which takes a polar night. That would be read as the next day's.
 - The pin would upset the night. That's rare, but the short way is judged at `not_before`, so a pin can send the mount the other way round to a star that's about 180° away. The pin is withheld if a row would then fail or start later, or if any start would move in a list that needed no repair. **Such a row can still run early,** so it's named on standard error, by its number in the report:
 
       nightplan: #1 isn't pinned, since that would upset the night's plan
 
-**A pinned list can still fail when a row is dropped.** A row can run up to 59 s early, when its star may not have cleared the skyline. The cables can also end up wound differently, so that a later row has to unwind. To be sure, check the list again without that row.
+**A pinned list can still fail when a row is dropped.** A pinned row can run up to 59 s early, though only while its star is clear. But the cables can end up wound differently, so that a later row has to unwind. To be sure, check the list again without that row.
 
 Pinning usually adds less than a second. It took 19 s for 500 rows in a polar night, with every turn about 180°.
 

@@ -28,6 +28,13 @@ pub fn longest_stretch(site: Site, star: Coordinates, from: Instant, until: Inst
   longest
 }
 
+pub fn stays_clear(site: Site, star: Coordinates, first: Instant, last: Instant) -> Bool {
+  require first <= last
+  claim result == is_clear_throughout(site, star, first, last)
+
+  longest_stretch(site, star, first, last) == Stretch { first, last }
+}
+
 // This looks at the seconds in `from..end`. If there's no stretch, none of them is clear.
 spec fn is_longest(found: Stretch?, site: Site, star: Coordinates, from: Int, end: Int) -> Bool {
   best = found else return every at in from..end { not is_clear(site, star, at) }

@@ -27,7 +27,7 @@ data Options {
   date: time.Date,    // the day on which the night begins, as YYYY-MM-DD
   start: StartTime?,  // when the mount leaves its parked position, as HH:MM (default: dusk)
   repair: cli.File?,  // write a list that passes to this new file, and report on that list
-  pin: Bool,          // with --repair, give each row its start's minute as its not_before
+  pin: Bool,          // with --repair, set each row's not_before to its start's minute or second
 } where not pin or repair is not none, "--pin needs --repair"
 
 type StartTime = time.TimeOfDay where it.ms == 0, "must be in whole seconds"

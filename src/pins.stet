@@ -12,8 +12,8 @@ import ./sky { Instant }
 // `withheld` has the places of the rows that went without a pin, since it would upset the night.
 pub data Pinned { entries: List<Entry>, withheld: List<Int> }
 
-// The repair's rows, each with its start's minute as its `not_before`. The mount is parked until
-// `start`.
+// The repair's rows, each with its start's minute or second as its `not_before`. The mount is
+// parked until `start`.
 pub fn pin(site: Site, night: Night, start: Instant, repair: Repair) -> Pinned {
   // The rows and their order are the same, and a row can only have got a later `not_before`.
   claim result.entries.size == repair.entries.size and every i, entry in result.entries {
@@ -25,7 +25,7 @@ pub fn pin(site: Site, night: Night, start: Instant, repair: Repair) -> Pinned {
     if result.withheld.has(i) {
       identical(result.entries[i], repair.entries[i])
     } else {
-      is_pinned(night, result.entries[i], repair.entries[i], visit.exposure.start)
+      is_pinned(site, night, result.entries[i], repair.entries[i], visit.exposure.start)
     }
   }
 
@@ -64,7 +64,7 @@ pub fn pin(site: Site, night: Night, start: Instant, repair: Repair) -> Pinned {
     start,
     starts,
     may_start_sooner: not repair.set_aside.is_empty(),
-    wanted: List.filled_by(starts.size, i => with_pin(night, repair.entries[i], starts[i])),
+    wanted: List.filled_by(starts.size, i => with_pin(site, night, repair.entries[i], starts[i])),
   }
 
   var pinned = Pinned { entries: repair.entries, withheld: [] }
@@ -73,11 +73,13 @@ pub fn pin(site: Site, night: Night, start: Instant, repair: Repair) -> Pinned {
 }
 
 // The `not_before` is the minute in which the row starts, unless it was already later than that, or
-// the minute begins before noon.
-spec fn is_pinned(night: Night, new: Entry, was: Entry, starts_at: Instant) -> Bool {
+// the minute begins before noon. It's the start itself if the star isn't clear from then on.
+spec fn is_pinned(site: Site, night: Night, new: Entry, was: Entry, starts_at: Instant) -> Bool {
   minute = minute_of(night, starts_at)
-  if minute < (was.target.not_before else night.noon) { return identical(new, was) }
-  new.target.not_before is some(at) and at == minute
+  if was.target.not_before is none and minute < night.noon { return identical(new, was) }
+  earliest = max(minute, was.target.not_before else minute)
+  is_clear = is_clear_throughout(site, was.target.star, earliest, starts_at)
+  new.target.not_before is some(at) and at == if is_clear { earliest } else { starts_at }
 }
 
 spec fn minute_of(night: Night, at: Instant) -> Int {
@@ -93,11 +95,18 @@ fn follow(site: Site, night: Night, start: Instant, entries: [Entry]) -> Schedul
   schedule.follow(site, night, start, entries.map(entry => entry.target))
 }
 
-fn with_pin(night: Night, take entry: Entry, starts_at: Instant) -> Entry {
+fn with_pin(site: Site, night: Night, take entry: Entry, starts_at: Instant) -> Entry {
   at = night.whole_minute(starts_at)
 
   // A `not_before` is never made earlier, and one before noon would be read as the next day's.
   if at >= (entry.target.not_before else night.noon) { entry.target.not_before = at }
+
+  // If a row before it is dropped, it can start at any second from its `not_before` on.
+  if entry.target.not_before is some(held)
+      and not clear.stays_clear(site, entry.target.star, held, starts_at) {
+    entry.target.not_before = starts_at
+  }
+
   entry
 }
 

@@ -13,9 +13,9 @@ fn times_of(pinned: Pinned, night: Night) -> List<Text> {
 }
 
 // Each row's `not_before`, once the list has been repaired and pinned.
-fn pins_of(targets: [Target], night: Night = half_hour) -> List<Text> {
-  repaired = repair.plan(hanle(), night, midnight - 600, targets)
-  times_of(pin(hanle(), night, midnight - 600, repaired), night)
+fn pins_of(targets: [Target], night: Night = half_hour, site: Site = hanle()) -> List<Text> {
+  repaired = repair.plan(site, night, midnight - 600, targets)
+  times_of(pin(site, night, midnight - 600, repaired), night)
 }
 
 test "each row gets its start's minute, even if that's shared or before dusk" {
@@ -94,4 +94,51 @@ test "a pinned star that has only just risen is still exposed if the row before 
   pinned = pin(site, half_hour, midnight, repaired)
   expect repaired.set_aside.is_empty()
   expect follow(site, half_hour, midnight, pinned.entries[1..]).is_as_planned()
+}
+
+// A list's first row starts at dusk, which is 00:00:50.
+const late_dusk = Night { ..half_hour, dusk: midnight + 50 }
+
+test "a row only keeps its minute, or its own later time, if its star is clear by then" {
+  barrier = each(Barrier.all)
+  for (own_time, clear_at, pinned_to) in [
+    (-60, 0, "00:00:00"),
+    (-60, 1, "00:00:50"),
+    (0, 1, "00:00:50"),
+    (20, 20, "00:00:20"),
+    (20, 21, "00:00:50"),
+  ] {
+    site = site_where_regulus_clears(barrier, midnight + clear_at)
+    expect pins_of([row(regulus, 60, midnight + own_time)], late_dusk, site) == [pinned_to]
+  }
+}
+
+// The spire is so thin that it hides the star for just this second.
+fn site_with_spire(star: Coordinates, at: Instant) -> Site {
+  var site = hanle()
+  azimuth = sky.star_direction(site.place, star, at).azimuth
+  site.skyline = Skyline([
+    Direction { azimuth: azimuth - 1, altitude: 10_000 },
+    Direction { azimuth, altitude: 60_000 },
+    Direction { azimuth: azimuth + 1, altitude: 10_000 },
+  ])
+  site
+}
+
+test "a star that passes behind a spire within its minute is pinned to its second" {
+  site = site_with_spire(sirius, midnight + each(0, 25, 49))
+  expect pins_of([row(sirius, 60)], late_dusk, site) == ["00:00:50"]
+}
+
+test "in the minute of the Sun's noon, only a row with its own time is pinned to its second" {
+  polar = Night { ..late_dusk, noon: midnight + 1 }
+  site = site_where_regulus_clears(:ridge, midnight + 30)
+  expect pins_of([row(regulus, 60)], polar, site) == ["none"]
+  expect pins_of([row(regulus, 60, midnight + 20)], polar, site) == ["00:00:50"]
+}
+
+test "a pin to the second is withheld like any other, and the row doesn't get its minute instead" {
+  site = site_with_spire(crossing, midnight + 181)
+  expect from_dusk([crossing, never_up], site) == (["00:03:13"], [])
+  expect from_dusk([crossing, dubhe], site) == (["none", "00:06:00"], [0])
 }

@@ -8,7 +8,9 @@ import subprocess
 import sys
 from collections import Counter
 
-from audit import Site, audit_night, clock, draw_targets, mend_deadlines, run
+from audit import SLACK, Site, audit_night, clock, draw_targets, is_within, mend_deadlines, run
+
+JUST_RISEN = [127, 135, 302]  # About one seed in 50 has a row that's pinned to its second.
 
 seen = Counter()  # How often each fate came up.
 pins = Counter()  # The same, for what pinning did with a row.
@@ -30,6 +32,16 @@ def starts(site, report):
     return [site.time(shown) for shown in re.findall(r"^ *\d+  star .* (\S+:\S+) ", report, re.M)]
 
 
+def stays_clear(site, row, first, last):
+    """Whether the row's star is clear at each of these seconds, leaning each way by the slack."""
+    def is_clear(at, lean):
+        azimuth, altitude = site.look((int(row["ra"]), int(row["dec"])), at)
+        clearance, slack = site.clearance(azimuth, altitude)
+        return clearance > -lean * slack and is_within(site.altitude, altitude, lean * SLACK)
+
+    return {all(is_clear(at, lean) for at in range(first, last + 1)) for lean in (1, -1)}
+
+
 def check_pins(site, plan, source, unpinned, rows):
     """Pins `source`, whose repair without --pin gave the result `unpinned` and these rows."""
     name = f"pinned-{source}"
@@ -47,11 +59,17 @@ def check_pins(site, plan, source, unpinned, rows):
     withheld = [int(n) - 1 for n in re.findall(r"#(\d+) isn't pinned", pinned.stderr)]
     assert len(withheld) == len(pinned.stderr.splitlines())
     wanted = []
-    for row, start in zip(rows, was):
+    for row, start, written in zip(rows, was, read(name)):
         minute = start - start % 60
         had = site.time(row["not_before"]) if row["not_before"] else site.noon - 1
-        wanted.append({**row, "not_before": clock(minute)} if minute > had else row)
-        pins["set" if minute > had else "same" if minute == had else "later"] += 1
+        pin, kind = max(minute, had), "set" if minute > had else "same" if minute == had else "later"
+        verdicts = stays_clear(site, row, pin, start)
+        if len(verdicts) == 2:  # It's too near the edge for the model to call.
+            verdicts = {written["not_before"] != clock(start)}
+        if pin >= site.noon and verdicts == {False}:
+            pin, kind = start, "second"
+        wanted.append({**row, "not_before": clock(pin)} if pin > had else row)
+        pins[kind] += 1
 
     new = [rows[i] if i in withheld else row for i, row in enumerate(wanted)]
     assert read(name) == new
@@ -122,7 +140,7 @@ def check(seed):
     check_pins(site, plan, f"{seed}.csv", again, new)
 
 
-for seed in range(int(sys.argv[1]) if sys.argv[1:] else 40):
+for seed in sorted({*range(int(sys.argv[1]) if sys.argv[1:] else 40), *JUST_RISEN}):
     try:
         check(seed)
     except AssertionError:
@@ -130,4 +148,6 @@ for seed in range(int(sys.argv[1]) if sys.argv[1:] else 40):
         raise
 
 assert len(seen) == 5, seen  # A row is kept, moved, held back, left out or never clear.
-assert len(pins) == 4, pins  # A pin is set or withheld, or the row has that minute or a later time.
+
+# A pin is set to the minute or the second, or is withheld, or the row has that minute or a later time.
+assert len(pins) == 5, pins
