@@ -429,6 +429,29 @@ test "a row that isn't in a series may be pushed past its not_before" with scena
   expect_repair(list, "", 0, report, fates)
 }
 
+test "a row that would be left out is given a later minute in idle time" with scenarios {
+  list = """
+    name,ra,dec,exposure,not_before,start_by
+    M1,05:34:31.9,+22:00:52,600,01:30,
+    M81,09:55:33.2,+69:03:55,1800,,01:43
+    M45,03:47:24,+24:07:00,1800,,
+    """
+  report = """
+    #  Target   Wait  Turn     Start  Delay  Exposed      Az    Alt    Cable  Result
+    1  M45      7036   189  20:52:00      0     1800  181.0°  81.4°  -139.9°  ok
+    2  M1      14812    68  01:30:00      0      600  265.4°  50.6°   -93.1°  ok
+    3  M81         0   115  01:41:55      0     1800   11.2°  52.2°     7.1°  ok
+
+    From 18:51:35 to 02:11:55, with 13087 s left before dawn
+    4200 s exposing + 372 s turning + 21848 s waiting = 26420 s elapsed
+    3 complete, 0 interrupted, 0 blocked; 0 late
+    """
+  fates = """
+    Row 3 M45: now #1, with not_before 20:52:00.
+    """
+  expect_repair(list, "", 0, report, fates)
+}
+
 test "a repair may leave every row out" with scenarios {
   list = """
     name,ra,dec,exposure
