@@ -1,5 +1,7 @@
 import random
-import ./fixtures { half_hour, hanle, midnight, one_of, random_site, random_star, regulus, sirius }
+import ./fixtures {
+  dubhe, half_hour, hamal, hanle, midnight, one_of, random_site, random_star, regulus, sirius,
+}
 import ./sky { Coordinates }
 import ./visit { Visit }
 
@@ -165,6 +167,43 @@ test "putting a row back never makes another row of a series start later" (seed:
     for i, was in model.visits(turn.before) {
       if is_in_series(targets, turn.before[i].row) {
         expect others[i].exposure.start <= was.exposure.start
+      }
+    }
+  }
+}
+
+// The telescope idles, and then has rows with little time to spare until dawn. It's parked about
+// opposite the last row's star, so when that row starts decides which way the cables are wound.
+fn random_idle_night(edit rng: random.Rng) -> (Model, List<Target>) {
+  star = one_of(edit rng, [sirius, rising, rising, hamal])
+  var model = Model { site: hanle(), start: midnight }
+  azimuth = sky.star_direction(model.site.place, star, midnight + rng.below(1000)).azimuth
+  model.site.mount.parked.winding = azimuth - 180_000
+  model.site.mount.azimuth.speed = 3000
+
+  var rows: List<Target> = [
+    timed_row(one_of(edit rng, [sirius, regulus]), 600 + rng.below(700)),
+    row(random_star(edit rng), 60),
+    timed_row(dubhe, 1740),
+  ]
+  for i, visit in schedule.follow(model.site, half_hour, midnight, rows).visits {
+    rows[i].start_by = visit.exposure.start + rng.below(10)
+  }
+
+  (model, rows + [row(star, 300 + rng.below(200))])
+}
+
+test "no row is left out that some minute of idle time would serve" {
+  var rng = random.new(u64(each(0..60)))
+  (model, targets) = random_idle_night(edit rng)
+  for turn in turns_of(plan(model.site, half_hour, model.start, targets), targets) {
+    if turn.after != turn.before { continue }
+    target = targets[turn.row]
+    for place, next in model.visits(turn.before) {
+      for at in midnight..=next.exposure.start - target.seconds by 60 {
+        if target.not_before is some(had) and at <= had { continue }
+        held = Entry { row: turn.row, target: Target { ..target, not_before: at } }
+        expect model.with_row(targets, turn.before, place, held) is none
       }
     }
   }
