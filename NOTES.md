@@ -43,7 +43,8 @@ There are none.
 - An unknown column or field is refused, and so is a `start_by` that's earlier than its `not_before`.
 - A quoted cell may have several lines, but not with as many commas as a row and a bare whole number between them. That's refused, since it's how two stray quotes, such as ditto marks, would hide a target.
 - A repair numbers the rows as the report does, so a spreadsheet's empty rows aren't counted, even toward the limit of 500. They aren't copied to the new list.
-- A row that's being put back gets one try at each place. If it's good there as written, or at the earliest minute that makes it good, but spoils another row, no later minute is tried at that place.
+- Until the last search, a row that's being put back gets one try at each place. If it's good there as written, or at the earliest minute that makes it good, but harms another row, the search goes on to the next place.
+- In the last search, the turns don't count toward ending by the next row's start. So that row can still be pushed later, if it isn't harmed.
 - A row is in a series even if the rest of that series is left out. A series row that was itself set aside is put back like any other, so it may get a later `not_before`.
 - The 30° is only asked of a row while it's being put back. A row that's put back after it may move it lower.
 - A star that's clear for just one sampled second has a stretch of 0 s. A row whose `not_before` is after dawn is never clear from that time on.

@@ -46,7 +46,8 @@ This writes a list that passes to new.csv. A row is *good* if it gets its whole 
 
 1. **It keeps what works.** Each row in turn goes at the end of the new list if it's good there, and is otherwise set aside. A row with a `start_by` makes room if it can, by setting aside the fewest rows at the end instead. None of those may have a `start_by`.
 2. **It puts the others back,** those with a `start_by` first. Each takes the latest place at which it's good and harms no other row. Where it isn't good as written, it's tried with a later `not_before`, which is the earliest whole minute that makes it good there.
-3. **It prefers high stars.** A row that's being put back first has to stand at 30° or higher throughout its exposure. If no place serves, it's tried again without that, and then it's left out.
+3. **It prefers high stars.** A row that's being put back first has to stand at 30° or higher throughout its exposure. If no place serves, it's tried again without that.
+4. **It searches the idle time,** before it leaves a row out. At each place that has a row after it, every later whole minute is tried as the `not_before`, so long as an exposure begun at that minute would end by the time that the next row now starts. The first try in which the row is good and harms no other is taken. The order is 30° before any height, then the latest place, then the earliest minute.
 
 A row is *harmed* if it's no longer good, or if it's in a series and starts later than it did. Other rows may be pushed later. A row is in a *series* if it has a `not_before` in your list, and so does another row there with the same coordinates.
 

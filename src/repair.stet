@@ -184,6 +184,16 @@ fn Planner.put_back(self, entry: Entry, edit entries: List<Entry>) {
       }
     }
   }
+
+  // That was one try at each place. A later minute can wind the cables another way, and do no harm.
+  for demand in [Demand.stays_high, Demand.nothing_more] {
+    for place in reverse 0..entries.size {
+      fitted = @fit_in_gap(states[place], entry, demand, entries[place..], states[place + 1..])
+        else continue
+      entries.insert(place, fitted)
+      return
+    }
+  }
 }
 
 // The row as it's written if that's good, and otherwise with the earliest `not_before` that makes
@@ -195,14 +205,44 @@ fn Planner.fit(self, from: State, take entry: Entry, demand: Demand) -> (Entry, 
 
   if @demanded_end(from, entry, demand) is some(end) { return (entry, end) }
 
-  // A minute that's no later than the row could start anyway would change nothing.
-  first = @night.next_minute(max(from.at, entry.target.earliest_start(@night)))
+  first = @first_minute(from, entry)
   for at in first..=min(entry.target.start_by else @night.dawn, @night.dawn) by minute {
     entry.target.not_before = at
     if @demanded_end(from, entry, demand) is some(end) { return (entry, end) }
   }
 
   none
+}
+
+// The row with the earliest `not_before` at which it's good and harms none of the `later` rows. An
+// exposure that's begun at that minute has to end by the time that the first of those now starts.
+fn Planner.fit_in_gap(
+  self,
+  from: State,
+  take entry: Entry,
+  demand: Demand,
+  later: [Entry],
+  old_ends: [State],
+) -> Entry? {
+  claim if result is some(fitted) {
+    fitted.row == (old entry).row and is_version_of(fitted.target, (old entry).target)
+  }
+
+  next_start = old_ends[0].at - later[0].target.seconds
+  for at in @first_minute(from, entry)..next_start by minute {
+    if entry.target.seconds > next_start - at { break }
+    entry.target.not_before = at
+    end = @demanded_end(from, entry, demand) else continue
+    if @are_unharmed(end, later, old_ends) { return entry }
+  }
+
+  none
+}
+
+// The first `not_before` that's worth a try. A minute that's no later than the row could start
+// anyway would change nothing.
+fn Planner.first_minute(self, from: State, entry: Entry) -> Instant {
+  @night.next_minute(max(from.at, entry.target.earliest_start(@night)))
 }
 
 fn Planner.demanded_end(self, from: State, entry: Entry, demand: Demand) -> State? {

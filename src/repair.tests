@@ -51,10 +51,28 @@ fn Model.repair(self, targets: [Target]) -> Repair {
   for entry in aside.filter(has_deadline) + aside.filter(entry => not has_deadline(entry)) {
     entries = @put_back(targets, entries, entry, 30_000)
       else @put_back(targets, entries, entry, -90_000)
+      else @put_in_gap(targets, entries, entry, 30_000)
+      else @put_in_gap(targets, entries, entry, -90_000)
       else entries
   }
 
   Repair { entries, set_aside: aside.map(entry => entry.row) }
+}
+
+// The row with each later whole minute as its `not_before`, up to `last`.
+fn held_back(entry: Entry, last: Instant) -> List<Entry> {
+  var versions = List<Entry>()
+  for at in midnight - 300..=last by 60 {
+    if entry.target.not_before is some(had) and at <= had { continue }
+    versions.push(Entry { ..entry, target: Target { ..entry.target, not_before: at } })
+  }
+
+  versions
+}
+
+fn Model.is_good_above(self, earlier: [Entry], entry: Entry, lowest: Int) -> Bool {
+  visit = @visits(earlier + [entry])[earlier.size]
+  is_good(visit) and visit.exposure.path.all(pointing => pointing.altitude >= lowest)
 }
 
 fn Model.put_back(
@@ -64,19 +82,28 @@ fn Model.put_back(
   entry: Entry,
   lowest: Int,
 ) -> List<Entry>? {
-  var versions: List<Entry> = [entry]
-  for at in midnight - 300..=half_hour.dawn by 60 {
-    if entry.target.not_before is some(had) and at <= had { continue }
-    versions.push(Entry { ..entry, target: Target { ..entry.target, not_before: at } })
+  versions = [entry] + held_back(entry, half_hour.dawn)
+  for place in reverse 0..entries.size + 1 {
+    version = versions.first_where(version => @is_good_above(entries[..place], version, lowest))
+      else continue
+    if @with_row(targets, entries, place, version) is some(tried) { return tried }
   }
 
-  for place in reverse 0..entries.size + 1 {
-    version = versions.first_where(version => {
-      visit = @visits(entries[..place] + [version])[place]
-      is_good(visit) and visit.exposure.path.all(pointing => pointing.altitude >= lowest)
-    }) else continue
+  none
+}
 
-    if @with_row(targets, entries, place, version) is some(tried) { return tried }
+fn Model.put_in_gap(
+  self,
+  targets: [Target],
+  entries: [Entry],
+  entry: Entry,
+  lowest: Int,
+) -> List<Entry>? {
+  for place, next in reverse @visits(entries) {
+    for version in held_back(entry, next.exposure.start - entry.target.seconds) {
+      if not @is_good_above(entries[..place], version, lowest) { continue }
+      if @with_row(targets, entries, place, version) is some(tried) { return tried }
+    }
   }
 
   none
@@ -196,16 +223,11 @@ fn random_idle_night(edit rng: random.Rng) -> (Model, List<Target>) {
 test "no row is left out that some minute of idle time would serve" {
   var rng = random.new(u64(each(0..60)))
   (model, targets) = random_idle_night(edit rng)
-  for turn in turns_of(plan(model.site, half_hour, model.start, targets), targets) {
-    if turn.after != turn.before { continue }
-    target = targets[turn.row]
-    for place, next in model.visits(turn.before) {
-      for at in midnight..=next.exposure.start - target.seconds by 60 {
-        if target.not_before is some(had) and at <= had { continue }
-        held = Entry { row: turn.row, target: Target { ..target, not_before: at } }
-        expect model.with_row(targets, turn.before, place, held) is none
-      }
-    }
+  repair = plan(model.site, half_hour, model.start, targets)
+  expect repair == model.repair(targets)
+  for turn in turns_of(repair, targets).filter(turn => turn.after == turn.before) {
+    left_out = Entry { row: turn.row, target: targets[turn.row] }
+    expect model.put_in_gap(targets, turn.before, left_out, -90_000) is none
   }
 }
 
