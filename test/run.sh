@@ -39,14 +39,27 @@ crowded_list() {
   }'
 }
 
-# Repairs such a list within a limit on processor time, which a busy machine doesn't eat into. The
-# new list has to pass, with the same report. A third argument is an option for the repair.
+# The telescope idles until 04:00, and then has half of this many rows. Each of the others is good at
+# any minute before that, but sends the mount the other way round, which only the last row suffers for.
+idle_list() {
+  echo name,ra,dec,exposure,not_before,start_by
+  awk -v n="$1" 'BEGIN {
+    for (i = 1; i < n / 2; i++) print "star,165,-10,1,04:00,"
+    due = n / 2 + 140
+    printf "star,250,36,60,,04:%02d:%02d\n", due / 60, due % 60
+    for (i = 0; i < n / 2; i++) printf "star,%.2f,85,60,,04:00\n", 10 + i / 100
+  }'
+}
+
+# Takes one of those kinds of list, its size, a limit on processor time, which a busy machine doesn't
+# eat into, and any option for the repair. The new list has to pass, with the same report.
 expect_repair() {
-  crowded_list "$1" > crowded.csv
+  "$1" "$2" > list.csv
+  shift
   rm -f "new$1.csv"
   (
     ulimit -t "$2"
-    expect_exit 1 "$PROGRAM" "$examples/hanle.json" crowded.csv --date 2027-01-08 \
+    expect_exit 1 "$PROGRAM" "$examples/hanle.json" list.csv --date 2027-01-08 \
       --repair "new$1.csv" ${3:-}
   )
   [ $(($(grep -c 'left out' out) + $(grep -c '^star' "new$1.csv"))) = "$1" ]
@@ -55,9 +68,11 @@ expect_repair() {
   echo | cat out - | diff shown -
 }
 
-expect_repair 100 10
-expect_repair 500 250
-expect_repair 500 250 --pin
+expect_repair crowded_list 100 10
+expect_repair crowded_list 500 250
+expect_repair crowded_list 500 250 --pin
+expect_repair idle_list 100 10
+expect_repair idle_list 500 250
 
 # A repair that's refused changes no file and leaves none behind.
 mkdir refused
