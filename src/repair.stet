@@ -166,6 +166,10 @@ fn Planner.room_for(self, entry: Entry, kept: [Entry]) -> Int? {
 // What's asked of the row that's being put back, beyond being whole and on time.
 type Demand = stays_high | nothing_more
 
+// How hard each place is searched. Where the one try harms another row, a later minute may not,
+// since it can wind the cables another way.
+type Search = one_try | every_minute
+
 // The row is left out if no place serves.
 fn Planner.put_back(self, entry: Entry, edit entries: List<Entry>) {
   claim identical(entries, old entries) or any place in 0..entries.size {
@@ -175,24 +179,33 @@ fn Planner.put_back(self, entry: Entry, edit entries: List<Entry>) {
   }
 
   states = @states(entries)
-  for demand in [Demand.stays_high, Demand.nothing_more] {
-    for place in reverse 0..states.size {
-      (fitted, end) = @fit(states[place], entry, demand) else continue
-      if @are_unharmed(end, entries[place..], states[place + 1..]) {
+  for search in [Search.one_try, Search.every_minute] {
+    for demand in [Demand.stays_high, Demand.nothing_more] {
+      for place in reverse 0..states.size {
+        rest = Rest { entries: entries[place..], states: states[place..] }
+        fitted = @fit_before(rest, entry, demand, search) else continue
         entries.insert(place, fitted)
         return
       }
     }
   }
+}
 
-  // That was one try at each place. A later minute can wind the cables another way, and do no harm.
-  for demand in [Demand.stays_high, Demand.nothing_more] {
-    for place in reverse 0..entries.size {
-      fitted = @fit_in_gap(states[place], entry, demand, entries[place..], states[place + 1..])
-        else continue
-      entries.insert(place, fitted)
-      return
+// The rows from some place in the new list on, and the telescope before each and after the last.
+data Rest { entries: [Entry], states: [State] }
+
+// A version of the row that's good just before the rest, and harms none of them.
+fn Planner.fit_before(self, rest: Rest, entry: Entry, demand: Demand, search: Search) -> Entry? {
+  claim if result is some(fitted) {
+    fitted.row == entry.row and is_version_of(fitted.target, entry.target)
+  }
+
+  match search {
+    :one_try => {
+      (fitted, end) = try @fit(rest.states[0], entry, demand)
+      if @is_unharmed(rest, end) { fitted } else { none }
     }
+    :every_minute => @fit_in_idle_time(rest, entry, demand)
   }
 }
 
@@ -214,26 +227,20 @@ fn Planner.fit(self, from: State, take entry: Entry, demand: Demand) -> (Entry, 
   none
 }
 
-// The row with the earliest `not_before` at which it's good and harms none of the `later` rows. An
-// exposure that's begun at that minute has to end by the time that the first of those now starts.
-fn Planner.fit_in_gap(
-  self,
-  from: State,
-  take entry: Entry,
-  demand: Demand,
-  later: [Entry],
-  old_ends: [State],
-) -> Entry? {
+// The row with the earliest `not_before` at which it's good and does no harm. An exposure that's
+// begun at that minute has to end by the time that the next row now starts.
+fn Planner.fit_in_idle_time(self, rest: Rest, take entry: Entry, demand: Demand) -> Entry? {
   claim if result is some(fitted) {
     fitted.row == (old entry).row and is_version_of(fitted.target, (old entry).target)
   }
 
-  next_start = old_ends[0].at - later[0].target.seconds
-  for at in @first_minute(from, entry)..next_start by minute {
+  next = try rest.entries.first()
+  next_start = rest.states[1].at - next.target.seconds
+  for at in @first_minute(rest.states[0], entry)..next_start by minute {
     if entry.target.seconds > next_start - at { break }
     entry.target.not_before = at
-    end = @demanded_end(from, entry, demand) else continue
-    if @are_unharmed(end, later, old_ends) { return entry }
+    end = @demanded_end(rest.states[0], entry, demand) else continue
+    if @is_unharmed(rest, end) { return entry }
   }
 
   none
@@ -255,13 +262,13 @@ fn Planner.demanded_end(self, from: State, entry: Entry, demand: Demand) -> Stat
   if is_met { end } else { none }
 }
 
-// Each row is still good, and none in a series starts later. `old_ends` says how each of them left
-// the telescope before. A good row's exposure is whole, so it starts later just if it ends later.
-fn Planner.are_unharmed(self, from: State, entries: [Entry], old_ends: [State]) -> Bool {
+// If they're begun from here instead, the rows are still good, and none in a series starts later. A
+// good row's exposure is whole, so it starts later just if it ends later.
+fn Planner.is_unharmed(self, rest: Rest, from: State) -> Bool {
   var state = from
-  for i, entry in entries {
+  for i, entry in rest.entries {
     state = @good_end(state, entry) else return false
-    if @in_series[entry.row] and state.at > old_ends[i].at { return false }
+    if @in_series[entry.row] and state.at > rest.states[i + 1].at { return false }
   }
 
   true

@@ -269,6 +269,38 @@ test "a series takes two rows of the old list with one star, each with its own n
   expect order_of(planned(rows + [timed_row(regulus, 5000)])) == [0, 1]
 }
 
+test "a series row may not start even a second later" {
+  series: List<Target> = [timed_row(regulus, 1000), timed_row(regulus, 1700)]
+  filler = timed_row(regulus, 200)
+  expect order_of(planned(series + [Target { ..filler, seconds: 800 }])) == [2, 0, 1]
+  expect order_of(planned(series + [Target { ..filler, seconds: 801 }])) == [0, 1]
+}
+
+test "a series row may start sooner" {
+  // From the west, the mount comes to Sirius on the other lap, and needn't unwind for Hamal.
+  var site = hanle()
+  site.mount.parked.winding = 10_000
+  last = Target { ..timed_row(hamal, 0), seconds: 400 }
+  targets = [timed_row(sirius, 900), timed_row(hamal, 0), last, row(hamal, 500)]
+  repair = plan(site, half_hour, midnight, targets)
+  expect order_of(repair) == [3, 0, 1, 2]
+}
+
+test "a minute of idle time is only tried if the exposure would end by the next row's start" {
+  // Hamal is only on time if the mount has gone counterclockwise, as it does from 00:05 on.
+  var site = hanle()
+
+  // The second stays below 30 degrees.
+  star = each(sirius, Coordinates { ..sirius, declination: -35.0 })
+  site.mount.parked.winding = sky.star_direction(site.place, star, midnight + 270).azimuth - 180_000
+  rows: List<Target> = [timed_row(star, 900), row(hamal, 600, midnight + 1100)]
+
+  fits = plan(site, half_hour, midnight, rows + [row(star, 600)])
+  expect order_of(fits) == [2, 0, 1] and fits.entries[0].target.not_before == midnight + 300
+  too_long = row(star, each(601, Int.max_value()))
+  expect order_of(plan(site, half_hour, midnight, rows + [too_long])) == [0, 1]
+}
+
 // It's at 30 degrees some minutes after midnight.
 const rising = Coordinates { right_ascension: 171.0, declination: 15.0 }
 
