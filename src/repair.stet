@@ -123,12 +123,39 @@ fn Planner.good_end(self, from: State, entry: Entry) -> State? {
 
 // The telescope before each row of a list that passes, and after the last.
 fn Planner.states(self, entries: [Entry]) -> List<State> {
+  claim @is_forecast(@parked, entries, result)
+
   var states: List<State> = [@parked]
   for place, entry in entries {
     states.push(@good_end(states[place], entry) else panic("each row of the new list is good"))
   }
 
   states
+}
+
+// Starting at `from`, each row is good, and takes the telescope from one of the states to the next.
+spec fn Planner.is_forecast(self, from: State, entries: [Entry], states: [State]) -> Bool {
+  states.size == entries.size + 1 and identical(states[0], from) and every i, entry in entries {
+    @good_end(states[i], entry) returns _
+      and identical(@good_end(states[i], entry), some(states[i + 1]))
+  }
+}
+
+// The same rows can only lead to one state.
+proof fn Planner.forecasts_agree(
+  self,
+  from: State,
+  entries: [Entry],
+  a: [State],
+  b: [State],
+  count: Int,
+) {
+  require @is_forecast(from, entries, a)
+    and @is_forecast(from, entries, b)
+    and 0 <= count <= entries.size
+  claim every i in 0..=count { identical(a[i], b[i]) }
+
+  if count > 0 { @forecasts_agree(from, entries, a, b, count - 1) }
 }
 
 fn Planner.keep_what_works(self, rows: [Entry]) -> List<Entry> {
@@ -178,26 +205,77 @@ fn Planner.put_back(self, entry: Entry, edit entries: List<Entry>) {
       and identical(entries[..place] + entries[place + 1..], old entries)
   }
 
+  // By the forecast, no series row that was there ends any later, and so none starts later.
+  claim every now: [State] {
+    if @is_forecast(@parked, entries, now) {
+      @delays_no_series(old entries, @states(old entries), entries, now)
+    }
+  }
+
   states = @states(entries)
   for search in [Search.one_try, Search.every_minute] {
     for demand in [Demand.stays_high, Demand.nothing_more] {
       for place in reverse 0..states.size {
         rest = Rest { entries: entries[place..], states: states[place..] }
         fitted = @fit_before(rest, entry, demand, search) else continue
+        spec before = entries
         entries.insert(place, fitted)
+        prove every now: [State] {
+          if @is_forecast(@parked, entries, now) { @delays_no_series(before, states, entries, now) }
+        } by {
+          if @is_forecast(@parked, entries, now) {
+            @forecasts_agree(@parked, before[..place], states[..place + 1], now[..place + 1], place)
+            prove identical(now[place], states[place])
+            prove @is_forecast(now[place + 1], before[place..], now[place + 1..])
+            prove every i, was in before {
+              identical(entries[if i < place { i } else { i + 1 }], was)
+            }
+          }
+        }
+
         return
+      }
+    }
+  }
+
+  prove every now: [State] {
+    if @is_forecast(@parked, entries, now) { @delays_no_series(entries, states, entries, now) }
+  } by {
+    if @is_forecast(@parked, entries, now) {
+      @forecasts_agree(@parked, entries, states, now, entries.size)
+    }
+  }
+}
+
+// Each series row of `before` is in `after`, and ends no later. `was` and `now` are their
+// forecasts.
+spec fn Planner.delays_no_series(
+  self,
+  before: [Entry],
+  was: [State],
+  after: [Entry],
+  now: [State],
+) -> Bool {
+  was.size == before.size + 1 and now.size == after.size + 1 and every i, entry in before {
+    if @in_series.get(entry.row) == true {
+      any j in 0..after.size {
+        identical(after[j], entry) and now[j + 1].at <= was[i + 1].at
       }
     }
   }
 }
 
 // The rows from some place in the new list on, and the telescope before each and after the last.
-data Rest { entries: [Entry], states: [State] }
+data Rest { entries: [Entry], states: [State] } where states.size == entries.size + 1
 
 // A version of the row that's good just before the rest, and harms none of them.
 fn Planner.fit_before(self, rest: Rest, entry: Entry, demand: Demand, search: Search) -> Entry? {
   claim if result is some(fitted) {
     fitted.row == entry.row and is_version_of(fitted.target, entry.target)
+  }
+
+  claim if result is some(fitted) {
+    @good_end(rest.states[0], fitted) is some(end) and @spares_series(rest, end, rest.entries.size)
   }
 
   match search {
@@ -216,6 +294,8 @@ fn Planner.fit(self, from: State, take entry: Entry, demand: Demand) -> (Entry, 
     fitted.row == (old entry).row and is_version_of(fitted.target, (old entry).target)
   }
 
+  claim if result is some((fitted, end)) { identical(@good_end(from, fitted), some(end)) }
+
   if @demanded_end(from, entry, demand) is some(end) { return (entry, end) }
 
   first = @first_minute(from, entry)
@@ -232,6 +312,10 @@ fn Planner.fit(self, from: State, take entry: Entry, demand: Demand) -> (Entry, 
 fn Planner.fit_in_idle_time(self, rest: Rest, take entry: Entry, demand: Demand) -> Entry? {
   claim if result is some(fitted) {
     fitted.row == (old entry).row and is_version_of(fitted.target, (old entry).target)
+  }
+
+  claim if result is some(fitted) {
+    @good_end(rest.states[0], fitted) is some(end) and @spares_series(rest, end, rest.entries.size)
   }
 
   next = try rest.entries.first()
@@ -265,11 +349,29 @@ fn Planner.demanded_end(self, from: State, entry: Entry, demand: Demand) -> Stat
 // If they're begun from here instead, the rows are still good, and none in a series starts later. A
 // good row's exposure is whole, so it starts later just if it ends later.
 fn Planner.is_unharmed(self, rest: Rest, from: State) -> Bool {
+  claim if result { @spares_series(rest, from, rest.entries.size) }
+
   var state = from
   for i, entry in rest.entries {
+    invariant @spares_series(rest, from, i)
+    invariant every states: [State] {
+      if @is_forecast(from, rest.entries, states) { identical(states[i], state) }
+    }
+
     state = @good_end(state, entry) else return false
     if @in_series[entry.row] and state.at > rest.states[i + 1].at { return false }
   }
 
   true
+}
+
+// If the rest are begun at `from`, no series row among the first `count` of them ends later.
+spec fn Planner.spares_series(self, rest: Rest, from: State, count: Int) -> Bool {
+  count <= rest.entries.size and every states: [State] {
+    if @is_forecast(from, rest.entries, states) {
+      every i in 0..count {
+        if @in_series.get(rest.entries[i].row) == true { states[i + 1].at <= rest.states[i + 1].at }
+      }
+    }
+  }
 }
