@@ -105,7 +105,7 @@ An `ra` or `dec` that has just one colon and also a decimal point is refused, si
 
 Times are on the 24-hour clock. A `start_by` that's more than 3600 s after dawn is refused, which catches `09:30` written for `21:30`. **Not every 12-hour time can be caught.** If dawn is at 05:50, then `06:30` written for `18:30` is accepted, and is no deadline. A `not_before` isn't checked in this way.
 
-For a time series, give each row the same `ra` and `dec`, and its own `not_before`. The mount keeps tracking through the pauses, with no turn and no time to settle, unless its limits or the cables rule that out. Then it stands still and turns, as it does for a new target.
+For a time series, give each row the same `ra` and `dec`, and its own `not_before`. A repair won't delay those rows to put another back. The mount keeps tracking through the pauses, with no turn and no time to settle, unless its limits or the cables rule that out. Then it stands still and turns, as it does for a new target.
 
 ## The site
 This is a JSON file like [examples/hanle.json](examples/hanle.json), whose mount and skyline are made up. Angles are in degrees, and azimuth runs from north through east.
@@ -134,8 +134,11 @@ These are proved for every site and list:
 - **Each target** is accounted for, in order. It gets its whole exposure, or the obstacle that's named really is there at the second where it stops, with the cables wound as they are then. If it starts after `start_by`, it's late by exactly the difference. The list passes exactly when every exposure is whole and on time.
 - **Delays.** The turn that a delay names is the latest one that really unwound. The exposure that the target would have had is longer, or as long and sooner, and is in the dark, above the skyline and no earlier than `not_before`.
 - **The rows of a repair.** No row is planned twice, and none goes missing without being set aside. Each row's name, coordinates, exposure and `start_by` stay the same, and its `not_before` is never dropped or made earlier. A list that passes is kept as it is, with no row set aside.
-- **Pins.** Pinning keeps the planned rows and their order, and changes nothing but a `not_before`, which is never dropped or made earlier. Each row gets the minute in which it would start without pins, unless its `not_before` is later, that minute begins before noon, or its pin is withheld. Which pins are withheld is only tested.
-- **The pinned night.** A list that passed still does, and no row starts later. If the repair set no row aside, every start stays the same. This holds because the pins are checked on every run, and withheld if they fail. It's about the whole list: nothing is proved or checked about a night on which a row is dropped.
+- **A series, by the forecast.** The search goes by a quick forecast of each row. By that forecast, putting a row back never makes another series row start later. That the forecast agrees with the real night, and which rows are in a series, are only tested.
+- **Pins.** Pinning keeps the planned rows and their order, and changes nothing but a `not_before`, which is never dropped or made earlier. Each row gets the minute in which it would start without pins, unless its `not_before` is later, that minute begins before noon, or its pin is withheld. It gets that start's very second instead exactly when its star isn't clear at every second from that minute, or from its own later time. Which pins are withheld is only tested.
+- **A pinned row is clear** at every second from its `not_before` to its start, in a list that passes, unless its pin is withheld or would be before noon.
+- **The pinned night.** A list that passed still does, and no row starts later. If the repair set no row aside, every start stays the same. This holds because the pins are checked on every run, and withheld if they fail. It's about the whole list: it isn't proved or checked that the list passes once a row is dropped.
+- **Deadlines.** No list is accepted with a `start_by` that's read as more than 3600 s after dawn. That the others are accepted is only tested.
 - **A clear stretch** is clear at every second, and is the longest in the time that's searched, or the earlier in a tie. A star is never clear only if no second of that time is.
 
 This is checked on every repair, before the file is written, and a failure stops the program with a panic: the new list's text reads back as the planned rows, and passes by the rules above. The report is made from that reading.
@@ -143,7 +146,7 @@ This is checked on every repair, before the file is written, and a failure stops
 These are only tested:
 - The positions of the stars and the Sun, and the time of the Sun's noon. The tests use the worked examples in Meeus's *Astronomical Algorithms*, and a second model of the sky in test/second_sky.py. Positions should be good to about 0.02° in this century, apart from refraction and proper motion, which are left out.
 - That every delay is found, how long it is, how many unwindings it counts, that the quicker night tracks by the same rule, and that the mount could have made the sooner exposure. Random nights are compared with a mount that has no cables.
-- Which rows a repair keeps, where it puts the others and which `not_before` it gives them. Random lists are compared with a slow model. The search goes by a quick forecast of each row, which is compared with the real visit.
+- Which rows a repair keeps, where it puts the others and which `not_before` it gives them. Random lists are compared with a slow model. The forecast is compared with the real visit. Random repairs are also followed for real, to check that no series is delayed, and that no row is left out which a minute of idle time would serve.
 - That a pin is only withheld if it would upset the night, the lines that name such rows, and the count of pinned rows.
 - That the new list's cells keep their text, what's printed for each row that was set aside, the time that's searched for its clear stretch, and that a refusal leaves no file.
 - Reading the two files and `--start`, printing the report, and the exit code.

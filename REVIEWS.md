@@ -9,6 +9,8 @@
 - Twelve kinds of 500-row repair, with slow mounts, zenith fields and time series. The slowest took 8 s, and the largest 309 MB.
 
 ### For the owner to decide
+**Since decided:** gap 1 is mended, and the others stay.
+
 Each of these follows the ticket, README.md or NOTES.md, but could cost an observer a target. All are at examples/hanle.json on 2027-01-08. The stars are those of examples/winter.csv, and M44 is at `08:40:24`, `+19:40:00`.
 
 1. **A pinned row can still be behind the ridge when another is dropped,** since rounding down lets it run up to 59 s early. From `--start 19:00`, take M45 for 2640 s and M44 for 600 s. M44 starts at 19:48:08 and is pinned to 19:48:00. Drop M45, and M44 is blocked and gets nothing. That's the ticket's own harm, and `--pin` gives no warning. Should it warn, or pin such a row to its second?
@@ -27,6 +29,8 @@ Each of these follows the ticket, README.md or NOTES.md, but could cost an obser
 - Names with line breaks, escapes and wide characters. Checks of 100,000 stars, a series of 19,000 rows and a skyline of 360,000 points, each in under a second.
 
 ### For the owner to decide
+**Since decided:** gaps 1 to 4 are mended, and gap 5 stays.
+
 These are beside the six above. None breaks a written rule, but each could cost an observer data. All are at examples/hanle.json on 2027-01-08, from dusk, with the stars named above.
 
 1. **A repair can upset a time series without naming its rows.** Take three 60 s rows of WASP-12 (`06:30:32.8`, `+29:40:20`) with `not_before` 19:00, 19:05 and 19:10, and then 600 s of M15 (`21:29:58.3`, `+12:10:01`). M15 is put first, so the series starts at 19:06:36, 19:07:36 and 19:10:00. The exit code is 0, and the only "Row" line is M15's. A `start_by` on each row prevents it, but README.md's advice on a time series only asks for `not_before`. Should it ask for both, or should a repair name the rows that it pushes past their `not_before`?
