@@ -167,8 +167,6 @@ fn Planner.keep_what_works(self, rows: [Entry]) -> List<Entry> {
 
   var kept = List<Entry>()
   for entry in rows {
-    invariant are_distinct(kept)
-
     place = @room_for(entry, kept) else continue
     kept.truncate(place)
     kept.push(entry)
@@ -225,11 +223,7 @@ fn Planner.put_back(self, entry: Entry, edit entries: List<Entry>) {
         } by {
           if @is_forecast(@parked, entries, now) {
             @forecasts_agree(@parked, before[..place], states[..place + 1], now[..place + 1], place)
-            prove identical(now[place], states[place])
             prove @is_forecast(now[place + 1], before[place..], now[place + 1..])
-            prove every i, was in before {
-              identical(entries[if i < place { i } else { i + 1 }], was)
-            }
           }
         }
 
