@@ -7,25 +7,31 @@ const hanle: Str = embed "../examples/hanle.json"
 const winter: Str = embed "../examples/winter.csv"
 const winter_report: Str = embed "../examples/winter.txt"
 const tonight = "site list --date 2027-01-08"
+const repair_it = "{tonight} --repair new"
+const late_repair = "{repair_it} --start 01:00"
+const short_header = "name,ra,dec,exposure"
+const full_header = "{short_header},not_before,start_by"
 const heading = "Hanle, the night of 2027-01-08\nDark from 18:51:35 to 05:50:02 (UTC+05:30)"
 
-fn with_tool(scene: fn()) {
-  scenarios.run(main, autostart: false, files: [("site", hanle), ("list", winter)], scene)
+// The machine has just these two files, which are named `site` and `list`.
+fn with_files(site: Str, list: Str, scene: fn()) {
+  scenarios.run(main, autostart: false, files: [("site", site), ("list", list)], scene)
 }
+
+fn list_of(rows: Str, header: Str = full_header) -> Text { "{header}\n{rows}\n" }
 
 fn refusal(message: Str) -> CommandResult {
   CommandResult { exit_code: 2, stderr: "nightplan: {message}\n" }
 }
 
 test "the example night has problems" with scenarios {
-  with_tool(() => {
+  with_files(hanle, winter, () => {
     expect run_command(tonight) == CommandResult { exit_code: 1, stdout: winter_report }
   })
 }
 
 test "a list passes if it's on time, and fails if it's only late" with scenarios {
-  with_tool(() => {
-    write_file("list", "name,ra,dec,exposure,start_by\nM1,83.633,22.014,600,21:00\n")
+  with_files(hanle, list_of("M1,83.633,22.014,600,21:00", "{short_header},start_by"), () => {
     expect run_command(tonight).exit_code == 0
 
     late = run_command("{tonight} --start 21:00")
@@ -35,13 +41,13 @@ test "a list passes if it's on time, and fails if it's only late" with scenarios
 }
 
 test "input that can't be checked is refused" with scenarios {
-  with_tool(() => {
+  with_files(hanle, winter, () => {
     expect run_command("site x --date 2027-01-08") == refusal("x: no such file or folder")
     expect run_command("{tonight} --start 07:00")
       == refusal("--start is after dawn, which is at 05:50:02")
     expect run_command("site list --date 2027-02-30").exit_code == 2
 
-    write_file("list", "name,ra,dec,exposure\n,0,0,1\n")
+    write_file("list", list_of(",0,0,1", short_header))
     expect run_command(tonight) == refusal("list: line 2: name is blank")
     write_file("site", hanle.replace("32.7794", "-80"))
     expect run_command(tonight) == refusal("it doesn't get dark at Hanle on 2027-01-08")
@@ -51,18 +57,16 @@ test "input that can't be checked is refused" with scenarios {
 }
 
 test "a reader that goes away ends the tool with 141" with scenarios {
-  with_tool(() => {
+  with_files(hanle, winter, () => {
     process = start_command(tonight)
     process.close_output()
     expect process.wait_for_exit(1m) == 141
   })
 }
 
-// `rows` and `report` leave out the list's header and the report's heading.
-fn expect_report(site: Str, rows: Str, options: Str, exit_code: u8, report: Str) {
-  with_tool(() => {
-    write_file("site", site)
-    write_file("list", "name,ra,dec,exposure,not_before,start_by\n{rows}\n")
+// `report` leaves out its heading.
+fn expect_report(site: Str, list: Str, options: Str, exit_code: u8, report: Str) {
+  with_files(site, list, () => {
     expect run_command("{tonight} {options}")
       == CommandResult { exit_code, stdout: "{heading}\n\n{report}\n" }
   })
@@ -92,7 +96,7 @@ test "a time series is on time, since the mount tracks through its pauses" with 
     240 s exposing + 103 s turning + 11217 s waiting = 11560 s elapsed
     4 complete, 0 interrupted, 0 blocked; 0 late
     """
-  expect_report(hanle, rows, "", 0, report)
+  expect_report(hanle, list_of(rows), "", 0, report)
 }
 
 test "tracking goes by coordinates and not by names, and past blocked rows" with scenarios {
@@ -119,7 +123,7 @@ test "tracking goes by coordinates and not by names, and past blocked rows" with
     1260 s exposing + 87 s turning + 6825 s waiting = 8172 s elapsed
     3 complete, 0 interrupted, 1 blocked; 1 late
     """
-  expect_report(hanle, rows, "--start 01:55", 1, report)
+  expect_report(hanle, list_of(rows), "--start 01:55", 1, report)
 }
 
 test "the mount tracks a star that passes behind the skyline during the wait" with scenarios {
@@ -136,7 +140,7 @@ test "the mount tracks a star that passes behind the skyline during the wait" wi
     600 s exposing + 182 s turning + 2218 s waiting = 3000 s elapsed
     2 complete, 0 interrupted, 0 blocked; 0 late
     """
-  expect_report(with_southern_spire(), rows, "--start 22:15", 0, report)
+  expect_report(with_southern_spire(), list_of(rows), "--start 22:15", 0, report)
 }
 
 test "the mount stands still if tracking would overwind during the wait" with scenarios {
@@ -156,7 +160,7 @@ test "the mount stands still if tracking would overwind during the wait" with sc
     600 s exposing + 443 s turning + 4657 s waiting = 5700 s elapsed
     2 complete, 0 interrupted, 0 blocked; 0 late
     """
-  expect_report(parked_at(200), rows, "--start 21:30", 0, report)
+  expect_report(parked_at(200), list_of(rows), "--start 21:30", 0, report)
 }
 
 test "the mount stands still if the exposure after the wait would overwind" with scenarios {
@@ -176,7 +180,7 @@ test "the mount stands still if the exposure after the wait would overwind" with
     1500 s exposing + 445 s turning + 3455 s waiting = 5400 s elapsed
     2 complete, 0 interrupted, 0 blocked; 0 late
     """
-  expect_report(parked_at(200), rows, "--start 21:30", 0, report)
+  expect_report(parked_at(200), list_of(rows), "--start 21:30", 0, report)
 }
 
 test "the mount stands still if the star passes the altitude limit during the wait" with scenarios {
@@ -193,7 +197,7 @@ test "the mount stands still if the star passes the altitude limit during the wa
     240 s exposing + 282 s turning + 4998 s waiting = 5520 s elapsed
     2 complete, 0 interrupted, 0 blocked; 0 late
     """
-  expect_report(hanle, rows, "--start 21:00", 0, report)
+  expect_report(hanle, list_of(rows), "--start 21:00", 0, report)
 }
 
 test "a target that sets during its own unwinding is told from one that's hidden" with scenarios {
@@ -224,7 +228,7 @@ test "a target that sets during its own unwinding is told from one that's hidden
     60 s exposing + 316 s turning + 0 s waiting = 376 s elapsed
     1 complete, 0 interrupted, 2 blocked; 0 late
     """
-  expect_report(parked_at(250), rows, "--start 23:11", 1, report)
+  expect_report(parked_at(250), list_of(rows), "--start 23:11", 1, report)
 }
 
 test "a target that meets dawn during its own unwinding says what it lost" with scenarios {
@@ -244,7 +248,7 @@ test "a target that meets dawn during its own unwinding says what it lost" with 
     0 s exposing + 0 s turning + 0 s waiting = 0 s elapsed
     0 complete, 0 interrupted, 1 blocked; 0 late
     """
-  expect_report(parked_at(260), rows, "--start 05:46", 1, report)
+  expect_report(parked_at(260), list_of(rows), "--start 05:46", 1, report)
 }
 
 test "what a target's own unwinding cost comes before what an earlier one did" with scenarios {
@@ -253,33 +257,26 @@ test "what a target's own unwinding cost comes before what an earlier one did" w
       Without that unwinding, it would start at 05:49:43 and get 19 s.
       Without the unwinding for #1 M44, it would start at 05:49:47 and get 15 s more.
     """
-  with_tool(() => {
-    write_file("site", parked_at(260))
-    write_file(
-      "list",
-      """
-        name,ra,dec,exposure
-        M44,130.1,19.667,60
-        M5,229.638,2.081,60
-        M13,250.423,36.461,60
-        """,
-    )
+  list = """
+    {short_header}
+    M44,130.1,19.667,60
+    M5,229.638,2.081,60
+    M13,250.423,36.461,60
+    """
+  with_files(parked_at(260), list, () => {
     expect run_command("{tonight} --start 05:38").stdout.contains(findings)
   })
 }
 
-const repair_it = "{tonight} --repair new"
-
 // The new list has to pass with the same report. That leaves out its heading, and `fates` follow
 // it.
 fn expect_repair(list: Str, options: Str, exit_code: u8, report: Str, fates: Str) {
-  with_tool(() => {
-    write_file("list", "{list}\n")
+  with_files(hanle, list, () => {
     expect run_command("{repair_it} {options}")
       == CommandResult { exit_code, stdout: "{heading}\n\n{report}\n\n{fates}\n" }
     expect run_command("site new --date 2027-01-08 {options}")
       == CommandResult { stdout: "{heading}\n\n{report}\n" }
-    expect read_file("list") == "{list}\n"
+    expect read_file("list") == list
   })
 }
 
@@ -311,13 +308,12 @@ test "the example night is repaired, with two rows moved and two left out" with 
     Row 7 M74: left out. It's clear for longest from 18:51:35 to 23:14:06 (15751 s).
     Row 10 M51: left out. It's clear for longest from 04:30:00 to 05:50:02 (4802 s).
     """
-  expect_repair(winter.trim_end(), "", 1, report, fates)
+  expect_repair(winter, "", 1, report, fates)
 }
 
 test "rows are held back until they stand at 30 degrees, or else until they're clear"
     with scenarios {
-  list = """
-    name,ra,dec,exposure,note
+  rows = """
     M51,13:29:52.7,+47:11:43,1800,"H-alpha, 2x2"
     M45,03:47:24,+24:07:00,1800,
     M83,13:37:00.9,-29:51:57,1200,low
@@ -344,12 +340,11 @@ test "rows are held back until they stand at 30 degrees, or else until they're c
     Row 3 M83: now #5, with not_before 04:18:00.
     Row 5 M15: now #1.
     """
-  expect_repair(list, "", 0, report, fates)
+  expect_repair(list_of(rows, "{short_header},note"), "", 0, report, fates)
 }
 
 test "rows with a start_by make room, but not at one another's cost" with scenarios {
-  list = """
-    name,ra,dec,exposure,not_before,start_by
+  rows = """
     M45,03:47:24,+24:07:00,1800,,
     M1,05:34:31.9,+22:00:52,1800,,
     M42,05:35:17.3,-05:23:28,600,,
@@ -379,12 +374,11 @@ test "rows with a start_by make room, but not at one another's cost" with scenar
     Row 6 M35: left out. It's clear for longest from 22:00:30 to 04:18:49 (22699 s).
     Row 8 M37: now #1.
     """
-  expect_repair(list, "--start 21:00", 1, report, fates)
+  expect_repair(list_of(rows), "--start 21:00", 1, report, fates)
 }
 
 test "a row is left out if it would make a time series start later" with scenarios {
-  list = """
-    name,ra,dec,exposure,not_before,start_by
+  rows = """
     WASP-12,06:30:32.8,+29:40:20,60,19:00,
     WASP-12,06:30:32.8,+29:40:20,60,19:05,
     WASP-12,06:30:32.8,+29:40:20,60,19:10,
@@ -403,12 +397,11 @@ test "a row is left out if it would make a time series start later" with scenari
   fates = """
     Row 4 M15: left out. It's clear for longest from 18:51:35 to 19:03:54 (739 s).
     """
-  expect_repair(list, "", 1, report, fates)
+  expect_repair(list_of(rows), "", 1, report, fates)
 }
 
 test "a row that isn't in a series may be pushed past its not_before" with scenarios {
-  list = """
-    name,ra,dec,exposure,not_before,start_by
+  rows = """
     WASP-12,06:30:32.8,+29:40:20,60,19:00,
     WASP-12,06:30:32.8,+29:40:20,60,,
     M15,21:29:58.3,+12:10:01,600,,
@@ -426,12 +419,11 @@ test "a row that isn't in a series may be pushed past its not_before" with scena
   fates = """
     Row 3 M15: now #1.
     """
-  expect_repair(list, "", 0, report, fates)
+  expect_repair(list_of(rows), "", 0, report, fates)
 }
 
 test "a row that would be left out is given a later minute in idle time" with scenarios {
-  list = """
-    name,ra,dec,exposure,not_before,start_by
+  rows = """
     M1,05:34:31.9,+22:00:52,600,01:30,
     M81,09:55:33.2,+69:03:55,1800,,01:43
     M45,03:47:24,+24:07:00,1800,,
@@ -449,12 +441,11 @@ test "a row that would be left out is given a later minute in idle time" with sc
   fates = """
     Row 3 M45: now #1, with not_before 20:52:00.
     """
-  expect_repair(list, "", 0, report, fates)
+  expect_repair(list_of(rows), "", 0, report, fates)
 }
 
 test "a repair may leave every row out" with scenarios {
-  list = """
-    name,ra,dec,exposure
+  rows = """
     LMC,05:23:34,-69:45:22,600
     M31,00:42:44.3,+41:16:09,600
     M42,05:35:17.3,-05:23:28,7200
@@ -473,12 +464,11 @@ test "a repair may leave every row out" with scenarios {
     Row 3 M42: left out. It's clear for longest from 01:00:00 to 02:42:07 (6127 s).
     Row 4 NGC 2683: left out. It's clear for longest from 02:05:02 to 05:50:02 (13500 s).
     """
-  expect_repair(list, "--start 01:00", 1, report, fates)
+  expect_repair(list_of(rows, short_header), "--start 01:00", 1, report, fates)
 }
 
 test "a list that passes needs no repair" with scenarios {
-  list = """
-    name,ra,dec,exposure,start_by
+  rows = """
     M45,03:47:24,+24:07:00,1800,
     M42,05:35:17.3,-05:23:28,600,19:30
     """
@@ -494,24 +484,21 @@ test "a list that passes needs no repair" with scenarios {
   fates = """
     Nothing to repair.
     """
-  expect_repair(list, "", 0, report, fates)
+  expect_repair(list_of(rows, "{short_header},start_by"), "", 0, report, fates)
 }
 
 test "a repair never replaces a file" with scenarios {
-  with_tool(() => {
+  with_files(hanle, winter, () => {
     expect run_command("{tonight} --repair list") == refusal("list: it already exists")
     expect read_file("list") == winter
   })
 }
 
 const notes =
-  "name,ra,dec,exposure,note\nM51,202.470,47.195,600,\"H-alpha, 2x2\"\nM42,83.822,-5.391,60,\n"
-
-const late_repair = "{repair_it} --start 01:00"
+  list_of("M51,202.470,47.195,600,\"H-alpha, 2x2\"\nM42,83.822,-5.391,60,", "{short_header},note")
 
 test "the new list keeps its notes, and gains a not_before" with scenarios {
-  with_tool(() => {
-    write_file("list", notes)
+  with_files(hanle, notes, () => {
     expect run_command("{repair_it} --start 22:00").exit_code == 0
     expect read_file("new")
       == "name,ra,dec,exposure,note,not_before\nM42,83.822,-5.391,60,,\n"
@@ -520,29 +507,27 @@ test "the new list keeps its notes, and gains a not_before" with scenarios {
 }
 
 test "a row that's left out is named as in the report, even if it's held past dawn" with scenarios {
-  with_tool(() => {
-    write_file("list", "name,ra,dec,exposure,not_before\n,,,,\n\"M\n1\",83.6,22,60,07:00\n")
+  list = list_of(",,,,\n\"M\n1\",83.6,22,60,07:00", "{short_header},not_before")
+  with_files(hanle, list, () => {
     expect run_command(late_repair).stdout
       .ends_with("\n\nRow 1 M\u{fffd}1: left out. It's never clear from 07:00:00 on.\n")
   })
 }
 
 test "only a repair is limited to 500 rows" with scenarios {
-  with_tool(() => {
-    rows = "name,ra,dec,exposure\n,,,\n" + "M42,83.822,-5.391,1\n".repeat(500)
-    write_file("list", rows + "M42,83.822,-5.391,1\n")
+  m42 = "\nM42,83.822,-5.391,1"
+  with_files(hanle, list_of(",,," + m42.repeat(501), short_header), () => {
     expect run_command("{tonight} --start 01:00").exit_code == 0
     expect run_command(late_repair) == refusal("list: has 501 rows, and --repair takes up to 500")
     expect read_file("new") is none
 
-    write_file("list", rows)
+    write_file("list", list_of(",,," + m42.repeat(500), short_header))
     expect run_command(late_repair).exit_code == 0
   })
 }
 
 test "a repair that's refused leaves no file behind, wherever the disk fails" with scenarios {
-  with_tool(() => {
-    write_file("list", notes)
+  with_files(hanle, notes, () => {
     set_disk_fault(each(:full, :error, :error_after(1)))
     result = run_command(late_repair)
     set_disk_fault(:ok)
@@ -552,8 +537,7 @@ test "a repair that's refused leaves no file behind, wherever the disk fails" wi
 }
 
 test "a second repair leaves the first one's list, even if the disk is full" with scenarios {
-  with_tool(() => {
-    write_file("list", notes)
+  with_files(hanle, notes, () => {
     expect run_command(late_repair).exit_code == 0
     first = read_file("new")
     set_disk_fault(each(:ok, :full), optional: true)
@@ -563,32 +547,29 @@ test "a second repair leaves the first one's list, even if the disk is full" wit
 }
 
 test "of two repairs that write one file at once, one is refused" with scenarios {
-  with_tool(() => {
-    write_file("list", notes)
+  with_files(hanle, notes, () => {
     scenarios.check_concurrent("{repair_it} --start 04:00", "{repair_it} --start 05:00")
   })
 }
 
 // The new list has to be `new`, and to pass with the same report. Pinning it again changes nothing.
 fn expect_pinned(list: Str, options: Str, exit_code: u8, report: Str, fates: Str, new: Str) {
-  with_tool(() => {
-    write_file("list", "{list}\n")
+  with_files(hanle, list, () => {
     shown = "{heading}\n\n{report}\n"
     expect run_command("{repair_it} --pin {options}")
       == CommandResult { exit_code, stdout: "{shown}\n{fates}\n" }
-    expect read_file("new") == "{new}\n"
+    expect read_file("new") == new
 
     check_new = "site new --date 2027-01-08 {options}"
     expect run_command(check_new) == CommandResult { stdout: shown }
     expect run_command("{check_new} --repair newer --pin")
       == CommandResult { stdout: "{shown}\nNothing to repair.\nPinned 0 rows.\n" }
-    expect read_file("newer") == "{new}\n"
+    expect read_file("newer") == new
   })
 }
 
 test "a list that needs no repair is pinned" with scenarios {
-  list = """
-    name,ra,dec,exposure
+  rows = """
     M45,03:47:24,+24:07:00,3600
     M1,05:34:31.9,+22:00:52,1800
     M44,08:40:24,+19:40:00,1200
@@ -607,12 +588,13 @@ test "a list that needs no repair is pinned" with scenarios {
     Nothing to repair.
     Pinned 3 rows.
     """
-  new = """
-    name,ra,dec,exposure,not_before
+  new_rows = """
     M45,03:47:24,+24:07:00,3600,19:01:00
     M1,05:34:31.9,+22:00:52,1800,20:02:00
     M44,08:40:24,+19:40:00,1200,20:34:00
     """
+  list = list_of(rows, short_header)
+  new = list_of(new_rows, "{short_header},not_before")
   expect_pinned(list, "--start 19:00", 0, report, fates, new)
 }
 
@@ -632,12 +614,11 @@ test "pinned rows wait for their minutes, if the night starts early" with scenar
     6600 s exposing + 257 s turning + 488 s waiting = 7345 s elapsed
     3 complete, 0 interrupted, 0 blocked; 0 late
     """
-  expect_report(hanle, rows, "", 0, report)
+  expect_report(hanle, list_of(rows), "", 0, report)
 }
 
 test "a not_before that's already the minute keeps its text, and isn't counted" with scenarios {
-  list = """
-    name,ra,dec,exposure,not_before,start_by,note
+  rows = """
     M51,13:29:52.7,+47:11:43,1200,,,rises late
     M1,05:34:31.9,+22:00:52,3600,23:00,23:05,
     LMC,05:23:34,-69:45:22,600,,,
@@ -661,18 +642,18 @@ test "a not_before that's already the minute keeps its text, and isn't counted" 
     Row 3 LMC: left out. It's never clear from 18:51:35 on.
     Pinned 1 row.
     """
-  new = """
-    name,ra,dec,exposure,not_before,start_by,note
+  new_rows = """
     M1,05:34:31.9,+22:00:52,3600,23:00,23:05,
     M44,08:40:24,+19:40:00,900,00:02:00,,after M1
     M51,13:29:52.7,+47:11:43,1200,01:15:00,,rises late
     """
+  list = list_of(rows, "{full_header},note")
+  new = list_of(new_rows, "{full_header},note")
   expect_pinned(list, "", 1, report, fates, new)
 }
 
 test "the delays are those of the pinned list" with scenarios {
-  list = """
-    name,ra,dec,exposure,not_before
+  rows = """
     M45,03:47:24,+24:07:00,1800,
     M1,05:34:31.9,+22:00:52,3600,20:00
     M77,02:42:40.7,-00:00:48,1800,
@@ -698,20 +679,20 @@ test "the delays are those of the pinned list" with scenarios {
     Nothing to repair.
     Pinned 4 rows.
     """
-  new = """
-    name,ra,dec,exposure,not_before
+  new_rows = """
     M45,03:47:24,+24:07:00,1800,18:53:00
     M1,05:34:31.9,+22:00:52,3600,20:00
     M77,02:42:40.7,-00:00:48,1800,21:01:00
     M31,00:42:44.3,+41:16:09,1200,21:36:00
     M33,01:33:50.9,+30:39:37,900,21:57:00
     """
+  list = list_of(rows, "{short_header},not_before")
+  new = list_of(new_rows, "{short_header},not_before")
   expect_pinned(list, "", 0, report, fates, new)
 }
 
 test "several rows may be pinned to one minute" with scenarios {
-  list = """
-    name,ra,dec,exposure
+  rows = """
     M1,05:34:31.9,+22:00:52,45
     M1,05:34:31.9,+22:00:52,45
     M1,05:34:31.9,+22:00:52,45
@@ -730,18 +711,18 @@ test "several rows may be pinned to one minute" with scenarios {
     Nothing to repair.
     Pinned 3 rows.
     """
-  new = """
-    name,ra,dec,exposure,not_before
+  new_rows = """
     M1,05:34:31.9,+22:00:52,45,23:58:00
     M1,05:34:31.9,+22:00:52,45,23:58:00
     M1,05:34:31.9,+22:00:52,45,23:59:00
     """
+  list = list_of(rows, short_header)
+  new = list_of(new_rows, "{short_header},not_before")
   expect_pinned(list, "--start 23:56", 0, report, fates, new)
 }
 
 test "a row whose star rises within its minute is pinned to its second" with scenarios {
-  list = """
-    name,ra,dec,exposure,not_before,start_by
+  rows = """
     M45,03:47:24,+24:07:00,2640,,
     M44,08:40:24,+19:40:00,600,,
     """
@@ -758,11 +739,12 @@ test "a row whose star rises within its minute is pinned to its second" with sce
     Nothing to repair.
     Pinned 2 rows.
     """
-  new = """
-    name,ra,dec,exposure,not_before,start_by
+  new_rows = """
     M45,03:47:24,+24:07:00,2640,19:01:00,
     M44,08:40:24,+19:40:00,600,19:48:08,
     """
+  list = list_of(rows)
+  new = list_of(new_rows)
   expect_pinned(list, "--start 19:00", 0, report, fates, new)
 }
 
@@ -777,102 +759,88 @@ test "a row that's pinned to its second waits for it, even if another is dropped
     3240 s exposing + 247 s turning + 301 s waiting = 3788 s elapsed
     2 complete, 0 interrupted, 0 blocked; 0 late
     """
-  with_tool(() => {
-    write_file("list", "{full_header}\nM45,03:47:24,+24:07:00,2640,19:01:00,\n{m44}\n")
+  with_files(hanle, list_of("M45,03:47:24,+24:07:00,2640,19:01:00,\n{m44}"), () => {
     expect run_command("{tonight} --start 18:55")
       == CommandResult { stdout: "{heading}\n\n{report}\n" }
-    write_file("list", "{full_header}\n{m44}\n")
+    write_file("list", list_of(m44))
     expect run_command("{tonight} --start 19:00").exit_code == 0
   })
 }
 
 test "--pin is refused without --repair" with scenarios {
-  with_tool(() => {
+  with_files(hanle, winter, () => {
     result = run_command("{tonight} --pin")
     expect (result.exit_code, result.stdout) == (2, "")
     expect result.stderr.contains("--pin needs --repair")
   })
 }
 
-const full_header = "name,ra,dec,exposure,not_before,start_by"
-
-// Pins the rows, which have to end up as `new`. The result only has what's printed after the
-// report.
-fn pin_rows(rows: Str, options: Str, new: Str) -> CommandResult {
-  write_file("list", "{full_header}\n{rows}\n")
-  result = run_command("{repair_it} --pin {options}")
-  expect read_file("new") == "{full_header}\n{new}\n"
-  CommandResult { ..result, stdout: result.stdout.cut_text(" late\n\n").1 else "" }
+// The list has to be pinned as `new`. `fates` are what's printed after the report.
+fn expect_pins(site: Str, list: Str, options: Str, fates: Str, new: Str, warnings: Str = "") {
+  with_files(site, list, () => {
+    result = run_command("{repair_it} --pin {options}")
+    expect CommandResult { ..result, stdout: result.stdout.cut_text(" late\n\n").1 else "" }
+      == CommandResult { stdout: "{fates}\n", stderr: warnings }
+    expect read_file("new") == new
+  })
 }
 
 test "a row that the repair held back is said to have the time that it's pinned to" with scenarios {
-  with_tool(() => {
-    rows = "M51,202.470,47.195,10000,,\nM65,169.733,13.092,7200,,"
-    new = "M65,169.733,13.092,7200,00:13:00,\nM51,202.470,47.195,10000,02:14:00,"
-    fates = """
-      Row 1 M51: now #2, with not_before 02:14:00.
-      Row 2 M65: now #1, with not_before 00:13:00.
-      Pinned 1 row.
-      """
-    expect pin_rows(rows, "--start 22:00", new) == CommandResult { stdout: "{fates}\n" }
-  })
+  list = list_of("M51,202.470,47.195,10000,,\nM65,169.733,13.092,7200,,")
+  new = list_of("M65,169.733,13.092,7200,00:13:00,\nM51,202.470,47.195,10000,02:14:00,")
+  fates = """
+    Row 1 M51: now #2, with not_before 02:14:00.
+    Row 2 M65: now #1, with not_before 00:13:00.
+    Pinned 1 row.
+    """
+  expect_pins(hanle, list, "--start 22:00", fates, new)
 }
 
 test "a row that the repair only moved isn't said to have a not_before" with scenarios {
-  with_tool(() => {
-    rows = "M42,83.822,-5.391,600,,\nM81,148.888,69.065,600,,22:52"
-    new = "M81,148.888,69.065,600,22:37:00,22:52\nM42,83.822,-5.391,600,22:50:00,"
-    expect pin_rows(rows, "--start 22:36", new)
-      == CommandResult { stdout: "Row 1 M42: now #2.\nPinned 2 rows.\n" }
-  })
+  list = list_of("M42,83.822,-5.391,600,,\nM81,148.888,69.065,600,,22:52")
+  new = list_of("M81,148.888,69.065,600,22:37:00,22:52\nM42,83.822,-5.391,600,22:50:00,")
+  expect_pins(hanle, list, "--start 22:36", "Row 1 M42: now #2.\nPinned 2 rows.", new)
 }
 
 test "a time series keeps its seconds" with scenarios {
-  with_tool(() => {
-    rows = "WASP-12,97.637,29.672,60,22:00,22:00\nWASP-12,97.637,29.672,60, 22:01:05,22:01:05"
-    expect pin_rows(rows, "", rows)
-      == CommandResult { stdout: "Nothing to repair.\nPinned 0 rows.\n" }
-  })
+  rows = "WASP-12,97.637,29.672,60,22:00,22:00\nWASP-12,97.637,29.672,60, 22:01:05,22:01:05"
+  expect_pins(hanle, list_of(rows), "", "Nothing to repair.\nPinned 0 rows.", list_of(rows))
 }
 
 // M42 crosses the south at 22:38:40. From 22:39 the short way to it is the other way round, and
 // then M81 would have to unwind.
 test "a row whose pin would make another late is named, and left as it is" with scenarios {
-  with_tool(() => {
-    rows = "M42,83.822,-5.391,600,,\nM81,148.888,69.065,600,,22:52:30"
-    new = "M42,83.822,-5.391,600,,\nM81,148.888,69.065,600,22:52:00,22:52:30"
-    expect pin_rows(rows, "--start 22:36", new) == CommandResult {
-      stdout: "Nothing to repair.\nPinned 1 row.\n",
-      stderr: "nightplan: #1 isn't pinned, since that would upset the night's plan\n",
-    }
+  list = list_of("M42,83.822,-5.391,600,,\nM81,148.888,69.065,600,,22:52:30")
+  new = list_of("M42,83.822,-5.391,600,,\nM81,148.888,69.065,600,22:52:00,22:52:30")
+  warning = "nightplan: #1 isn't pinned, since that would upset the night's plan\n"
+  expect_pins(hanle, list, "--start 22:36", "Nothing to repair.\nPinned 1 row.", new, warning)
+}
 
-    by_hand = rows.replace("600,,\n", "600,22:39,\n")
-    write_file("list", "{full_header}\n{by_hand}\n")
+test "that pin would make the other row late, if it were set by hand" with scenarios {
+  list = list_of("M42,83.822,-5.391,600,22:39,\nM81,148.888,69.065,600,,22:52:30")
+  with_files(hanle, list, () => {
     expect run_command("{tonight} --start 22:36").stdout.ends_with("; 1 late\n")
   })
 }
 
 test "a polar night's first row isn't pinned to the next day" with scenarios {
-  with_tool(() => {
-    write_file("site", hanle.replace("32.7794", "89.9"))  // The Sun's noon is at 12:14:09.
-    expect pin_rows("a,107,85,60,,\nb,107,85,60,,", "", "a,107,85,60,,\nb,107,85,60,12:15:00,")
-      == CommandResult { stdout: "Nothing to repair.\nPinned 1 row.\n" }
-  })
+  polar = hanle.replace("32.7794", "89.9")  // The Sun's noon is at 12:14:09.
+  list = list_of("a,107,85,60,,\nb,107,85,60,,")
+  new = list_of("a,107,85,60,,\nb,107,85,60,12:15:00,")
+  expect_pins(polar, list, "", "Nothing to repair.\nPinned 1 row.", new)
 }
 
 test "a list with no row to pin gains no column" with scenarios {
-  with_tool(() => {
-    write_file("list", "name,ra,dec,exposure\nLMC,05:23:34,-69:45:22,600\n")
+  with_files(hanle, list_of("LMC,05:23:34,-69:45:22,600", short_header), () => {
     result = run_command("{late_repair} --pin")
     expect result.exit_code == 1 and result.stdout.ends_with(" on.\nPinned 0 rows.\n")
-    expect read_file("new") == "name,ra,dec,exposure\n"
+    expect read_file("new") == "{short_header}\n"
   })
 }
 
-// A check, a repair and a pinning all refuse the rows, with no report and no file.
-fn expect_refused(rows: Str, message: Str) {
-  with_tool(() => {
-    write_file("list", "{full_header}\n{rows}\n")
+// A check, a repair and a pinning all refuse the list, with no report and no file.
+fn expect_refused(list: Str, message: Str) {
+  with_files(hanle, list, () => {
     expect run_command(each(tonight, repair_it, "{repair_it} --pin")) == refusal("list: {message}")
     expect read_file("new") is none
   })
@@ -880,14 +848,15 @@ fn expect_refused(rows: Str, message: Str) {
 
 test "a coordinate that has lost its first part is refused" with scenarios {
   expect_refused(
-    "Rigel,14:32.3,-08:12:06,600,05:00,",
+    list_of("Rigel,14:32.3,-08:12:06,600,05:00,"),
     "line 2: ra may have lost its hours: give all three parts, like 05:34:31.9",
   )
 }
 
 test "a start_by that's over an hour after dawn is refused" with scenarios {
+  start_by = each("09:30", "06:50:03")
   expect_refused(
-    "M45,03:47:24,+24:07:00,14400,,\nM1,05:34:31.9,+22:00:52,600,,{each("09:30", "06:50:03")}",
+    list_of("M45,03:47:24,+24:07:00,14400,,\nM1,05:34:31.9,+22:00:52,600,,{start_by}"),
     "line 3: start_by is over an hour after dawn (05:50:02): times are on the 24-hour clock",
   )
 }
@@ -901,5 +870,5 @@ test "a start_by just an hour after dawn is accepted, as are two plain parts" wi
     600 s exposing + 102 s turning + 0 s waiting = 702 s elapsed
     1 complete, 0 interrupted, 0 blocked; 0 late
     """
-  expect_report(hanle, "M1,05 34.5,+22:01,600,,06:50:02", "", 0, report)
+  expect_report(hanle, list_of("M1,05 34.5,+22:01,600,,06:50:02"), "", 0, report)
 }
