@@ -16,6 +16,99 @@ test "the example night has problems" with scenarios {
   })
 }
 
+test "an unwinding is blamed for one row's lateness and another's lost time" with scenarios {
+  rows = """
+    M77,02:42:40.7,-00:00:48,1800,,
+    M31,00:42:44.3,+41:16:09,1200,,
+    M33,01:33:50.9,+30:39:37,900,,21:56
+    M74,01:36:41.7,+15:47:01,7200,,
+    M51,13:29:52.7,+47:11:43,5400,04:30,
+    """
+  report = """
+    #  Target   Wait  Turn     Start  Delay  Exposed      Az    Alt   Cable  Result
+    1  M77         0   113  21:01:53      0     1800  212.4°  52.8°  222.6°  ok
+    2  M31         0   295  21:36:48    209     1200  298.1°  44.1°  -61.0°  ok, unwinds
+    3  M33         0    28  21:57:16    209      900  281.3°  47.9°  -77.4°  LATE
+    4  M74         0    29  22:12:45    209     3680  263.9°  39.3°  -87.5°  INTERRUPTED
+    5  M51     18808   147  04:30:00      0     4802   49.3°  62.8°   26.1°  INTERRUPTED
+
+    #2 M31
+      Unwinds -284.5° in 295 s: the short turn of +75.4° would have the cables past 270.0° by 21:33:19.
+
+    #3 M33
+      Late: it starts 76 s after 21:56:00.
+      Without the unwinding for #2 M31, it would start at 21:53:47 and be on time.
+
+    #4 M74
+      Interrupted at 23:14:05, after 3680 of 7200 s: it's at altitude 26.4°, behind the 26.4° skyline at azimuth 272.5°.
+      Without the unwinding for #2 M31, it would start at 22:09:16 and get 209 s more.
+
+    #5 M51
+      Interrupted at 05:50:02, after 4802 of 5400 s: it runs into dawn.
+
+    From 21:00:00 to 05:50:02, with 0 s left before dawn
+    12382 s exposing + 612 s turning + 18808 s waiting = 31802 s elapsed
+    3 complete, 2 interrupted, 0 blocked; 1 late
+    """
+  expect_report(parked_at(110), list_of(rows), "--start 21:00", 1, report)
+}
+
+test "a slow mount in the south and west is followed from before dusk" with scenarios {
+  andes = """
+    \{
+      "name": "Andes", "latitude": -30.17, "longitude": -70.8, "utc_offset": "-04:00",
+      "dark_below": -12,
+      "mount": \{
+        "azimuth": \{"min": -100, "max": 200, "speed": 0.2, "parked": 90},
+        "altitude": \{"min": 25, "max": 90, "speed": 1, "parked": 80}
+      },
+      "skyline": [[90, 18], [0, 5], [270, 3]]
+    }
+    """
+  rows = """
+    NGC 253,00:47:33,-25:17:18,600,,
+    M42,05:35:17.3,-05:23:28,600,,
+    LMC,05:23:34,-69:45:22,14400,,
+    zenith,08:40:00,-30:00:00,3600,01:30,
+    Cen A,13:25:27.6,-43:01:09,600,,
+    M13,16:41:41,+36:27:36,60,,
+    M44,08:40:24,+19:40:00,14400,,
+    """
+  report = """
+    Andes, the night of 2027-01-08
+    Dark from 20:49:06 to 04:51:18 (UTC-04:00)
+
+    #  Target   Wait  Turn     Start  Delay  Exposed      Az    Alt   Cable  Result
+    1  NGC 253  2042   904  20:49:06      0      600  269.3°  56.5°  -91.9°  ok, unwinds
+    2  M42         0   726  21:11:12      0      600   53.3°  53.3°   50.2°  ok
+    3  LMC         0   597  21:31:09      0    14400  169.4°  48.8°  198.1°  ok
+    4  zenith      0   535  01:40:04      0     1727   91.2°  83.5°   74.7°  INTERRUPTED
+    5  Cen A       0   249  02:13:00      0      600  124.3°  33.5°  123.9°  ok
+    6  M13         0     0         -      -        0       -      -  123.9°  BLOCKED
+    7  M44         0   656  02:33:56      0     8242  352.9°  40.0°  -43.0°  INTERRUPTED
+
+    #1 NGC 253
+      Unwinds -180.7° in 904 s: the short turn of +179.3° would have the cables past 200.0° by 20:49:06.
+
+    #4 zenith
+      Interrupted at 02:08:51, after 1727 of 3600 s: at altitude 89.7° it moves faster than the mount can follow.
+
+    #6 M13
+      Blocked at 02:27:55: it's at altitude -37.0°, behind the 14.4° skyline at azimuth 65.1°.
+
+    #7 M44
+      Interrupted at 04:51:18, after 8242 of 14400 s: it runs into dawn.
+
+    From 20:00:00 to 04:51:18, with 0 s left before dawn
+    26169 s exposing + 3667 s turning + 2042 s waiting = 31878 s elapsed
+    4 complete, 2 interrupted, 1 blocked; 0 late
+    """
+  with_files(andes, list_of(rows), () => {
+    expect run_command("{tonight} --start 20:00")
+      == CommandResult { exit_code: 1, stdout: "{report}\n" }
+  })
+}
+
 test "a list passes if it's on time, and fails if it's only late" with scenarios {
   with_files(hanle, list_of("M1,83.633,22.014,600,21:00", "{short_header},start_by"), () => {
     expect run_command(tonight).exit_code == 0

@@ -22,11 +22,11 @@ fn expect_pinned(list: Str, options: Str, exit_code: u8, report: Str, fates: Str
 }
 
 // Pinning has to write `new`, and print `fates` after the report, which isn't looked at here.
-fn expect_fates(site: Str, list: Str, options: Str, fates: Str, new: Str, warnings: Str = "") {
+fn expect_fates(site: Str, list: Str, options: Str, fates: Str, new: Str) {
   with_files(site, list, () => {
     result = run_command("{repair_it} --pin {options}")
     expect CommandResult { ..result, stdout: result.stdout.cut_text(" late\n\n").1 else "" }
-      == CommandResult { stdout: "{fates}\n", stderr: warnings }
+      == CommandResult { stdout: "{fates}\n" }
     expect read_file("new") == new
   })
 }
@@ -211,6 +211,34 @@ test "a row whose star rises within its minute is pinned to its second" with sce
   expect_pinned(list, "--start 19:00", 0, report, fates, new)
 }
 
+test "a row's own time in the minute is only kept if its star is clear by then" with scenarios {
+  rows = """
+    M45,03:47:24,+24:07:00,2640,,
+    M44,08:40:24,+19:40:00,600,19:48:02,
+    M44,08:40:24,+19:40:00,60,19:59:30,
+    """
+  report = """
+    #  Target  Wait  Turn     Start  Delay  Exposed      Az    Alt   Cable  Result
+    1  M45        0   113  19:01:53      0     2640  102.6°  64.5°  116.6°  ok
+    2  M44        0   135  19:48:08      0      600   73.8°  11.2°   75.1°  ok
+    3  M44       82     0  19:59:30      0       60   75.2°  13.5°   75.3°  ok
+
+    From 19:00:00 to 20:00:30, with 35372 s left before dawn
+    3300 s exposing + 248 s turning + 82 s waiting = 3630 s elapsed
+    3 complete, 0 interrupted, 0 blocked; 0 late
+    """
+  fates = """
+    Nothing to repair.
+    Pinned 2 rows.
+    """
+  new_rows = """
+    M45,03:47:24,+24:07:00,2640,19:01:00,
+    M44,08:40:24,+19:40:00,600,19:48:08,
+    M44,08:40:24,+19:40:00,60,19:59:30,
+    """
+  expect_pinned(list_of(rows), "--start 19:00", 0, report, fates, list_of(new_rows))
+}
+
 test "a row that's pinned to its second waits for it, even if another is dropped" with scenarios {
   m44 = "M44,08:40:24,+19:40:00,600,19:48:08,"
   report = """
@@ -258,7 +286,23 @@ test "a row whose pin would make another late is named, and left as it is" with 
   list = list_of("M42,83.822,-5.391,600,,\nM81,148.888,69.065,600,,22:52:30")
   new = list_of("M42,83.822,-5.391,600,,\nM81,148.888,69.065,600,22:52:00,22:52:30")
   warning = "nightplan: #1 isn't pinned, since that would upset the night's plan\n"
-  expect_fates(hanle, list, "--start 22:36", "Nothing to repair.\nPinned 1 row.", new, warning)
+  report = """
+    #  Target  Wait  Turn     Start  Delay  Exposed      Az    Alt   Cable  Result
+    1  M42        0   191  22:39:11      0      600  180.2°  51.8°  184.2°  ok
+    2  M81        0   170  22:52:01      0      600   24.6°  40.3°   24.3°  ok
+
+    From 22:36:00 to 23:02:01, with 24481 s left before dawn
+    1200 s exposing + 361 s turning + 0 s waiting = 1561 s elapsed
+    2 complete, 0 interrupted, 0 blocked; 0 late
+
+    Nothing to repair.
+    Pinned 1 row.
+    """
+  with_files(hanle, list, () => {
+    expect run_command("{repair_it} --pin --start 22:36")
+      == CommandResult { stdout: "{heading}\n\n{report}\n", stderr: warning }
+    expect read_file("new") == new
+  })
 }
 
 test "that pin would make the other row late, if it were set by hand" with scenarios {

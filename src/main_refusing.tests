@@ -33,6 +33,26 @@ test "input that can't be checked is refused" with scenarios {
   })
 }
 
+test "a summer night that never gets dark is refused" with scenarios {
+  north = hanle.replace("Hanle", "North").replace("32.7794", "62")
+  with_files(north, list_of("M13,250.423,36.461,60", short_header), () => {
+    expect run_command("site list --date 2027-06-21")
+      == refusal("it doesn't get dark at North on 2027-06-21")
+  })
+}
+
+test "ditto marks that would hide a row are refused" with scenarios {
+  rows = """
+    M1,83.633,22.014,60,red
+    M42,83.822,-5.391,60,"
+    M45,56.85,24.117,60,"
+    """
+  expect_refused(
+    list_of(rows, "{short_header},note"),
+    "line 3: a quoted cell runs on into the next target's row",
+  )
+}
+
 test "a coordinate that has lost its first part is refused" with scenarios {
   expect_refused(
     list_of("Rigel,14:32.3,-08:12:06,600,05:00,"),

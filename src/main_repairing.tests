@@ -136,6 +136,27 @@ test "a row is left out if it would make a time series start later" with scenari
   expect_repair(list_of(rows), "", 1, report, fates)
 }
 
+test "a series row that's set aside for a deadline is put back like any other" with scenarios {
+  rows = """
+    WASP-12,06:30:32.8,+29:40:20,60,21:00,
+    WASP-12,06:30:32.8,+29:40:20,60,21:05,
+    M37,05:52:18,+32:33:11,600,21:04,21:05
+    WASP-12,06:30:32.8,+29:40:20,60,21:10,
+    """
+  report = """
+    #  Target   Wait  Turn     Start  Delay  Exposed     Az    Alt  Cable  Result
+    1  WASP-12  7610    95  21:00:00      0       60  84.9°  57.0°  85.0°  ok
+    2  M37       151    29  21:04:00      0      600  82.8°  66.4°  83.6°  ok
+    3  WASP-12     0    27  21:14:27      0       60  86.5°  60.0°  86.6°  ok
+    4  WASP-12     0     0  21:15:27      0       60  86.6°  60.2°  86.7°  ok
+
+    From 18:51:35 to 21:16:27, with 30815 s left before dawn
+    780 s exposing + 151 s turning + 7761 s waiting = 8692 s elapsed
+    4 complete, 0 interrupted, 0 blocked; 0 late
+    """
+  expect_repair(list_of(rows), "", 0, report, "Row 2 WASP-12: now #4.")
+}
+
 test "a row that isn't in a series may be pushed past its not_before" with scenarios {
   rows = """
     WASP-12,06:30:32.8,+29:40:20,60,19:00,
@@ -229,6 +250,28 @@ test "the new list keeps its notes, and gains a not_before" with scenarios {
     expect read_file("new")
       == "name,ra,dec,exposure,note,not_before\nM42,83.822,-5.391,60,,\n"
         + "M51,202.470,47.195,600,\"H-alpha, 2x2\",01:15:00\n"
+  })
+}
+
+test "the new list keeps a spreadsheet's own form, but not its empty rows" with scenarios {
+  header = "\u{feff}Name, DEC ,RA,Exposure,Note"
+  m51 = "M51,47 11 43,13 29 52.7,600,\"H-alpha,\r\n2\"\" or better\""
+  m42 = "M42,-5.391,83.822,60,"
+  report = """
+    #  Target   Wait  Turn     Start  Delay  Exposed      Az    Alt   Cable  Result
+    1  M42         0   176  22:02:56      0       60  165.8°  50.9°  166.2°  ok
+    2  M51     11338   126  01:15:00      0      600   50.7°  30.1°   51.3°  ok
+
+    From 22:00:00 to 01:25:00, with 15902 s left before dawn
+    660 s exposing + 302 s turning + 11338 s waiting = 12300 s elapsed
+    2 complete, 0 interrupted, 0 blocked; 0 late
+
+    Row 1 M51: now #2, with not_before 01:15:00.
+    """
+  with_files(hanle, "{header}\r\n{m51}\r\n,,,,\r\n{m42}\r\n", () => {
+    expect run_command("{repair_it} --start 22:00")
+      == CommandResult { stdout: "{heading}\n\n{report}\n" }
+    expect read_file("new") == "{header},not_before\r\n{m42},\r\n{m51},01:15:00\r\n"
   })
 }
 
