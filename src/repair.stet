@@ -1,4 +1,5 @@
-// Reorders a list that fails, and holds rows back or leaves them out, so that it passes.
+// Reorders a list that fails, and holds rows back or leaves them out, so that it passes. The
+// steps are numbered as in README.md, and the search's proof is in repair_proof.stet.
 import parallel
 import ./course { Course }
 import ./forecast
@@ -8,6 +9,8 @@ import ./schedule
 import ./site { Site }
 import ./sky { Instant }
 import ./visit { State, Target }
+
+part repair_proof
 
 // A row of the new list. `row` is its index in the old one.
 pub data Entry { row: Int, target: Target }
@@ -133,31 +136,7 @@ fn Planner.states(self, entries: [Entry]) -> List<State> {
   states
 }
 
-// Starting at `from`, each row is good, and takes the telescope from one of the states to the next.
-spec fn Planner.is_forecast(self, from: State, entries: [Entry], states: [State]) -> Bool {
-  states.size == entries.size + 1 and identical(states[0], from) and every i, entry in entries {
-    @good_end(states[i], entry) returns _
-      and identical(@good_end(states[i], entry), some(states[i + 1]))
-  }
-}
-
-// The same rows can only lead to one state.
-proof fn Planner.forecasts_agree(
-  self,
-  from: State,
-  entries: [Entry],
-  a: [State],
-  b: [State],
-  count: Int,
-) {
-  require @is_forecast(from, entries, a)
-    and @is_forecast(from, entries, b)
-    and 0 <= count <= entries.size
-  claim every i in 0..=count { identical(a[i], b[i]) }
-
-  if count > 0 { @forecasts_agree(from, entries, a, b, count - 1) }
-}
-
+// Step 1: each row goes at the end if it's good there, or if it can make room.
 fn Planner.keep_what_works(self, rows: [Entry]) -> List<Entry> {
   proved require every row, entry in rows { entry.row == row }
   claim are_distinct(result)
@@ -188,14 +167,8 @@ fn Planner.room_for(self, entry: Entry, kept: [Entry]) -> Int? {
   place
 }
 
-// What's asked of the row that's being put back, beyond being whole and on time.
-type Demand = stays_high | nothing_more
-
-// How hard each place is searched. Where the one try harms another row, a later minute may not,
-// since it can wind the cables another way.
-type Search = one_try | every_minute
-
-// The row is left out if no place serves.
+// Step 2: the row goes back in if some place serves. Before it's left out, step 4 searches the idle
+// time.
 fn Planner.put_back(self, entry: Entry, edit entries: List<Entry>) {
   claim identical(entries, old entries) or any place in 0..entries.size {
     entries[place].row == entry.row
@@ -203,114 +176,74 @@ fn Planner.put_back(self, entry: Entry, edit entries: List<Entry>) {
       and identical(entries[..place] + entries[place + 1..], old entries)
   }
 
-  // By the forecast, no series row that was there ends any later, and so none starts later.
-  claim every now: [State] {
-    if @is_forecast(@parked, entries, now) {
-      @delays_no_series(old entries, @states(old entries), entries, now)
-    }
-  }
+  // By the forecast, no series row that was there starts any later.
+  claim @delays_no_series(old entries, @states(old entries), @parked, entries)
 
-  states = @states(entries)
-  for search in [Search.one_try, Search.every_minute] {
-    for demand in [Demand.stays_high, Demand.nothing_more] {
-      for place in reverse 0..states.size {
-        rest = Rest { entries: entries[place..], states: states[place..] }
-        fitted = @fit_before(rest, entry, demand, search) else continue
-        spec before = entries
-        entries.insert(place, fitted)
-        prove every now: [State] {
-          if @is_forecast(@parked, entries, now) { @delays_no_series(before, states, entries, now) }
-        } by {
-          if @is_forecast(@parked, entries, now) {
-            @forecasts_agree(@parked, before[..place], states[..place + 1], now[..place + 1], place)
-            prove @is_forecast(now[place + 1], before[place..], now[place + 1..])
-          }
-        }
-
-        return
-      }
-    }
-  }
-
-  prove every now: [State] {
-    if @is_forecast(@parked, entries, now) { @delays_no_series(entries, states, entries, now) }
-  } by {
-    if @is_forecast(@parked, entries, now) {
-      @forecasts_agree(@parked, entries, states, now, entries.size)
-    }
-  }
-}
-
-// Each series row of `before` is in `after`, and ends no later. `was` and `now` are their
-// forecasts.
-spec fn Planner.delays_no_series(
-  self,
-  before: [Entry],
-  was: [State],
-  after: [Entry],
-  now: [State],
-) -> Bool {
-  was.size == before.size + 1 and now.size == after.size + 1 and every i, entry in before {
-    if @in_series.get(entry.row) == true {
-      any j in 0..after.size {
-        identical(after[j], entry) and now[j + 1].at <= was[i + 1].at
-      }
-    }
-  }
+  list = Rest { entries, states: @states(entries) }
+  proof @forecasts_agree(list, entries, entries.size)
+  (place, fitted) =
+    @find_place(list, entry, :one_try) else @find_place(list, entry, :idle_time) else return
+  proof @fit_delays_no_series(list, place, entry, fitted)
+  entries.insert(place, fitted)
 }
 
 // The rows from some place in the new list on, and the telescope before each and after the last.
+// From place 0, that's the whole list.
 data Rest { entries: [Entry], states: [State] } where states.size == entries.size + 1
 
-// A version of the row that's good just before the rest, and harms none of them.
-fn Planner.fit_before(self, rest: Rest, entry: Entry, demand: Demand, search: Search) -> Entry? {
-  claim if result is some(fitted) {
-    fitted.row == entry.row and is_version_of(fitted.target, entry.target)
-  }
+// How hard each place is searched. Where the one try harms another row, a later minute may not,
+// since it can wind the cables another way.
+type Search = one_try | idle_time
 
-  claim if result is some(fitted) {
-    @good_end(rest.states[0], fitted) is some(end) and @spares_series(rest, end, rest.entries.size)
-  }
+// What's asked of the row that's being put back, beyond being whole and on time.
+type Demand = stays_high | nothing_more
 
-  match search {
-    :one_try => {
-      (fitted, end) = try @fit(rest.states[0], entry, demand)
-      if @is_unharmed(rest, end) { fitted } else { none }
-    }
-    :every_minute => @fit_in_idle_time(rest, entry, demand)
-  }
+// Step 3: any place where the star stays high comes before one where it doesn't.
+fn Planner.find_place(self, list: Rest, entry: Entry, search: Search) -> (Int, Entry)? {
+  @latest_place(list, entry, search, :stays_high)
+    else @latest_place(list, entry, search, :nothing_more)
 }
 
-// The row as it's written if that's good, and otherwise with the earliest `not_before` that makes
-// it so. It comes with how it leaves the telescope.
-fn Planner.fit(self, from: State, take entry: Entry, demand: Demand) -> (Entry, State)? {
-  claim if result is some((fitted, _)) {
-    fitted.row == (old entry).row and is_version_of(fitted.target, (old entry).target)
+// The latest place that serves, and the version of the row that fits there.
+fn Planner.latest_place(
+  self,
+  list: Rest,
+  entry: Entry,
+  search: Search,
+  demand: Demand,
+) -> (Int, Entry)? {
+  claim if result is some((place, fitted)) {
+    0 <= place <= list.entries.size and @fits(list.from(place), entry, fitted)
   }
 
-  claim if result is some((fitted, end)) { identical(@good_end(from, fitted), some(end)) }
+  for place in reverse 0..list.states.size {
+    found = match search {
+      :one_try => @fit_in_one_try(list.from(place), entry, demand)
+      :idle_time => @fit_in_idle_time(list.from(place), entry, demand)
+    }
 
-  if @demanded_end(from, entry, demand) is some(end) { return (entry, end) }
-
-  first = @first_minute(from, entry)
-  for at in first..=min(entry.target.start_by else @night.dawn, @night.dawn) by minute {
-    entry.target.not_before = at
-    if @demanded_end(from, entry, demand) is some(end) { return (entry, end) }
+    if found is some(fitted) { return (place, fitted) }
   }
 
   none
 }
 
-// The row with the earliest `not_before` at which it's good and does no harm. An exposure that's
-// begun at that minute has to end by the time that the next row now starts.
-fn Planner.fit_in_idle_time(self, rest: Rest, take entry: Entry, demand: Demand) -> Entry? {
-  claim if result is some(fitted) {
-    fitted.row == (old entry).row and is_version_of(fitted.target, (old entry).target)
-  }
+fn Rest.from(self, place: Int) -> Rest {
+  Rest { entries: @entries[place..], states: @states[place..] }
+}
 
-  claim if result is some(fitted) {
-    @good_end(rest.states[0], fitted) is some(end) and @spares_series(rest, end, rest.entries.size)
-  }
+// The first version of the row that's good just before the rest, unless it harms one of them.
+fn Planner.fit_in_one_try(self, rest: Rest, entry: Entry, demand: Demand) -> Entry? {
+  claim if result is some(fitted) { @fits(rest, entry, fitted) }
+
+  (version, end) = try @first_good_version(rest.states[0], entry, demand)
+  if @is_unharmed(rest, end) { version } else { none }
+}
+
+// Step 4: the first version of the row that's good just before the rest, and harms none of them. An
+// exposure that's begun at its `not_before` has to end by the time that the next row now starts.
+fn Planner.fit_in_idle_time(self, rest: Rest, take entry: Entry, demand: Demand) -> Entry? {
+  claim if result is some(fitted) { @fits(rest, old entry, fitted) }
 
   next = try rest.entries.first()
   next_start = rest.states[1].at - next.target.seconds
@@ -319,6 +252,31 @@ fn Planner.fit_in_idle_time(self, rest: Rest, take entry: Entry, demand: Demand)
     entry.target.not_before = at
     end = @demanded_end(rest.states[0], entry, demand) else continue
     if @is_unharmed(rest, end) { return entry }
+  }
+
+  none
+}
+
+// The row as it's written if that's good, and otherwise with the earliest `not_before` that makes
+// it so. It comes with how it leaves the telescope.
+fn Planner.first_good_version(
+  self,
+  from: State,
+  take entry: Entry,
+  demand: Demand,
+) -> (Entry, State)? {
+  claim if result is some((version, end)) {
+    version.row == (old entry).row
+      and is_version_of(version.target, (old entry).target)
+      and identical(@good_end(from, version), some(end))
+  }
+
+  if @demanded_end(from, entry, demand) is some(end) { return (entry, end) }
+
+  first = @first_minute(from, entry)
+  for at in first..=min(entry.target.start_by else @night.dawn, @night.dawn) by minute {
+    entry.target.not_before = at
+    if @demanded_end(from, entry, demand) is some(end) { return (entry, end) }
   }
 
   none
@@ -343,11 +301,13 @@ fn Planner.demanded_end(self, from: State, entry: Entry, demand: Demand) -> Stat
 // If they're begun from here instead, the rows are still good, and none in a series starts later. A
 // good row's exposure is whole, so it starts later just if it ends later.
 fn Planner.is_unharmed(self, rest: Rest, from: State) -> Bool {
-  claim if result { @spares_series(rest, from, rest.entries.size) }
+  claim if result {
+    @delays_no_series(rest.entries, rest.states, from, rest.entries)
+  }
 
   var state = from
   for i, entry in rest.entries {
-    invariant @spares_series(rest, from, i)
+    invariant @delays_no_series(rest.entries[..i], rest.states[..i + 1], from, rest.entries)
     invariant every states: [State] {
       if @is_forecast(from, rest.entries, states) { identical(states[i], state) }
     }
@@ -357,15 +317,4 @@ fn Planner.is_unharmed(self, rest: Rest, from: State) -> Bool {
   }
 
   true
-}
-
-// If the rest are begun at `from`, no series row among the first `count` of them ends later.
-spec fn Planner.spares_series(self, rest: Rest, from: State, count: Int) -> Bool {
-  count <= rest.entries.size and every states: [State] {
-    if @is_forecast(from, rest.entries, states) {
-      every i in 0..count {
-        if @in_series.get(rest.entries[i].row) == true { states[i + 1].at <= rest.states[i + 1].at }
-      }
-    }
-  }
 }
