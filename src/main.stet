@@ -4,17 +4,13 @@ import io
 import system
 import time
 import ./delays
-import ./list_file { Pick }
-import ./night { Night }
-import ./pins { Pinned }
+import ./inputs { Inputs, Refusal }
+import ./list_file
+import ./new_list
 import ./repair { Entry }
 import ./repair_report
 import ./report
 import ./schedule { Schedule }
-import ./site { Site }
-import ./site_file
-import ./sky { Instant }
-import ./visit { Target }
 
 const max_rows_to_repair = 500
 
@@ -40,88 +36,70 @@ Options is cli.Cli {
   repair as "--repair NEW"
 }
 
-// The input can't be checked, or the new list can't be written.
-data Refusal { message: Text }
+// `report` is for standard output, and `warnings` are for standard error.
+data Verdict { report: Text, warnings: List<LogLine> = [], exit_code: u8 }
 
-data Verdict { report: Text, is_as_planned: Bool }
-
-fn check(options: Options) -> Verdict {
+fn run(options: Options) -> Verdict {
   // The only file that's written is a new list that was asked for, and was found to pass.
   claim never uses files except [files.read, save_new]
-  claim before save_new(_, text) {
-    options.repair is not none and follow_new_list(new_list: text) returned _
+  claim before save_new(_, saved) {
+    options.repair is not none and follow_new_list(text: saved) returned _
   }
 
-  site = site_file.parse(read(options.site)) catch site_file.Invalid(e) {
-    fail Refusal { message: "{options.site}: {e.message}" }
-  }
-
-  tonight = night.find(site.place, options.date, site.utc_offset, site.dark_below)
-    else fail Refusal { message: "it doesn't get dark at {site.name} on {options.date}" }
-  list = read(options.list)
-  targets = list_file.parse(list, tonight) catch list_file.Invalid(e) {
-    fail Refusal { message: "{options.list}: line {e.line}: {e.message}" }
-  }
-
-  start = start_of(tonight, options.start)
-  new_file = options.repair else {
-    followed = schedule.follow(site, tonight, start, targets)
-    report = report_on(site, options.date, tonight, followed)
-    return Verdict { report, is_as_planned: followed.is_as_planned() }
-  }
-
-  if targets.size > max_rows_to_repair {
+  given = inputs.read(options.site, options.list, options.date, options.start)
+  new_file = options.repair else return check(given)
+  if given.targets.size > max_rows_to_repair {
     limit = "--repair takes up to {max_rows_to_repair}"
-    fail Refusal { message: "{options.list}: has {targets.size} rows, and {limit}" }
+    fail Refusal { message: "{options.list}: has {given.targets.size} rows, and {limit}" }
   }
 
-  repaired = repair.plan(site, tonight, start, targets)
-  pinned = if options.pin {
-    pins.pin(site, tonight, start, repaired)
-  } else {
-    Pinned { entries: repaired.entries, withheld: [] }
-  }
-
-  picks =
-    pinned.entries.map(entry => Pick { row: entry.row, not_before: entry.new_not_before(targets) })
-
-  new_list = list_file.rewrite(list, tonight, picks)
-  followed = follow_new_list(site, tonight, start, new_list, pinned.entries)
-  report = report_on(site, options.date, tonight, followed)
-    + "\n"
-    + repair_report.write(site, tonight, start, targets, repaired, pinned.entries)
-    + if options.pin { repair_report.count_pins(repaired, pinned.entries) } else { "" }
-  save_new(new_file.path(), new_list) catch e { fail Refusal { message: "{e.unquoted()}" } }
-  for place in pinned.withheld {
-    Log.line("nightplan: #{place + 1} isn't pinned, since that would upset the night's plan")
-  }
-
-  Verdict { report, is_as_planned: repaired.entries.size == targets.size }
+  repair_into(new_file.path(), given, options.pin)
 }
 
-fn report_on(site: Site, date: time.Date, tonight: Night, followed: Schedule) -> Text {
-  proved require every visit in followed.visits { visit.is_sound(site, tonight) }
+fn check(given: Inputs) -> Verdict {
+  followed = schedule.follow(given.site, given.night, given.start, given.targets)
+  Verdict {
+    report: report_on(given, followed),
+    exit_code: if followed.is_as_planned() { 0 } else { 1 },
+  }
+}
 
-  report.write(site, date, tonight, followed, delays.find(site, tonight, followed))
+fn repair_into(path: Path, given: Inputs, should_pin: Bool) -> Verdict {
+  new = new_list.plan(given, should_pin)
+  text = new.to_csv(given)
+  followed = follow_new_list(given, text, new.entries)
+  verdict = Verdict {
+    report: report_on(given, followed) + "\n" + repair_report.write(given, new),
+    warnings: repair_report.warnings(new),
+    exit_code: if new.has_every_row(given) { 0 } else { 1 },
+  }
+
+  save_new(path, text) catch e { fail Refusal { message: "{e.unquoted()}" } }
+  verdict
+}
+
+fn report_on(given: Inputs, followed: Schedule) -> Text {
+  proved require every visit in followed.visits { visit.is_sound(given.site, given.night) }
+
+  found = delays.find(given.site, given.night, followed)
+  report.write(given.site, given.date, given.night, followed, found)
 }
 
 // The repair went by forecasts, so its text is read back and checked as any other list would be.
-fn follow_new_list(
-  site: Site,
-  tonight: Night,
-  start: Instant,
-  new_list: Str,
-  planned: [Entry],
-) -> Schedule {
-  claim result.is_as_planned() and every visit in result.visits { visit.is_sound(site, tonight) }
-  claim identical(result, schedule.follow(site, tonight, start, list_file.parse(new_list, tonight)))
+fn follow_new_list(given: Inputs, text: Str, planned: [Entry]) -> Schedule {
+  claim result.is_as_planned()
+    and every visit in result.visits { visit.is_sound(given.site, given.night) }
+  claim identical(
+    result,
+    schedule.follow(given.site, given.night, given.start, list_file.parse(text, given.night)),
+  )
 
-  targets = list_file.parse(new_list, tonight) catch _ { panic("the new list can be read") }
+  targets = list_file.parse(text, given.night) catch _ { panic("the new list can be read") }
   if targets != planned.map(entry => entry.target) {
     panic("the new list has the rows that were planned")
   }
 
-  followed = schedule.follow(site, tonight, start, targets)
+  followed = schedule.follow(given.site, given.night, given.start, targets)
   if not followed.is_as_planned() { panic("the new list passes") }
   followed
 }
@@ -139,25 +117,13 @@ fn save_new(path: Path, text: Str) {
   }
 }
 
-fn read(file: cli.File) -> Text {
-  io.read_text(file.path()) catch e { fail Refusal { message: "{e.unquoted()}" } }
-}
-
-fn start_of(tonight: Night, asked: StartTime?) -> Instant {
-  start = tonight.instant(asked else return tonight.dusk)
-  if start > tonight.dawn {
-    fail Refusal { message: "--start is after dawn, which is at {tonight.clock(tonight.dawn)}" }
-  }
-
-  start
-}
-
 fn main() -> u8 {
   options = cli.read<Options>("nightplan") catch e { return cli.report(e) }
-  verdict = check(options) catch refusal {
+  verdict = run(options) catch refusal {
     return io.report(2, "nightplan: {system.unquoted_line(refusal.message)}")
   }
 
+  for warning in verdict.warnings { Log.line("nightplan: {warning}") }
   io.with_stdout(print => print(verdict.report)) catch e {
     // Without the report, nothing would name the rows that the new list leaves out.
     if options.repair is some(file) {
@@ -167,5 +133,5 @@ fn main() -> u8 {
     return io.report(2, "nightplan: the report is incomplete: {e}")
   }
 
-  if verdict.is_as_planned { 0 } else { 1 }
+  verdict.exit_code
 }
