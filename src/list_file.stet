@@ -1,4 +1,4 @@
-// Reads an observing list from CSV, and writes a new one from its rows.
+// Reads an observing list from CSV.
 import csv
 import time
 import ./night { Night }
@@ -10,7 +10,6 @@ pub data Invalid { line: Int, message: Text }
 const required_columns: List<Text> = ["name", "ra", "dec", "exposure"]
 const optional_columns: List<Text> = ["not_before", "start_by", "note"]
 const separators = ascii_set(",\n")
-const byte_order_mark = "\u{feff}"
 const max_seconds_after_dawn = 3600
 
 // The list's clock times are taken to be in `night`.
@@ -43,10 +42,10 @@ fn read_rows(text: Str, night: Night) -> List<Target> {
   targets
 }
 
-fn column_name(heading: Str) -> Text { heading.trim().lower_ascii() }
+pub fn column_name(heading: Str) -> Text { heading.trim().lower_ascii() }
 
 // A spreadsheet writes these, and they aren't targets.
-fn is_empty_row(cells: [Text]) -> Bool { cells.all(cell => cell.is_blank()) }
+pub fn is_empty_row(cells: [Text]) -> Bool { cells.all(cell => cell.is_blank()) }
 
 // An unknown column is refused, since a misspelled `start_by` would hide every late target.
 fn check_columns(header: csv.Reader) {
@@ -166,36 +165,4 @@ fn parse_sixtieths(text: Str) -> F64? {
   if not text.bytes.all(byte => byte.is_digit() or byte == '.') { return none }
   count = try text.to_float()
   if count < 60.0 { count / 60.0 } else { none }
-}
-
-// The target at this index in a list, with its new `not_before` if it gets one.
-pub data Pick { row: Int, not_before: Instant? = none }
-
-// A list of just these rows of `text`, which `parse` has accepted. The other cells keep their text.
-pub fn rewrite(text: Str, night: Night, picks: [Pick]) -> Text {
-  var rows = csv.rows(text, ',') catch _ { panic("the list has been read before") }
-  var header = rows.remove(0)
-  rows.retain(cells => not is_empty_row(cells))
-
-  column = header.find_where(heading => column_name(heading) == "not_before") else header.size
-  if column == header.size and picks.any(pick => pick.not_before is not none) {
-    header.push("not_before")
-  }
-
-  line_ending: csv.LineEnding = if text.cut('\n').0.ends_with("\r") { :crlf } else { :lf }
-  var writer = csv.Writer.for_programs(',', line_ending)
-  writer.write_row(header)
-  for pick in picks {
-    var cells = copy rows[pick.row]
-    cells.grow_to(header.size, "")
-    if pick.not_before is some(at) { cells[column] = night.clock(at) }
-    writer.write_row(cells)
-  }
-
-  // Without its mark, a spreadsheet would take the file to be in some other encoding.
-  if text.starts_with(byte_order_mark) {
-    byte_order_mark + writer.take_text()
-  } else {
-    writer.take_text()
-  }
 }

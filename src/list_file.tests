@@ -101,6 +101,8 @@ test "a bad row is refused, with its line" {
   expect row_complaint("x,0,0").starts_with("3: ")
 }
 
+pub type Second = Int where 0 <= it < 86_400
+
 test "a start_by is refused just if it's over an hour after dawn, and a not_before never is" (
   dawn: Second,
   second: Second,
@@ -140,7 +142,7 @@ table typed(remark: Remark) -> Str {
 }
 
 // The header and the rows, with their columns shuffled. Each exposure is its row's number.
-fn shuffled_list(seed: u64, names_and_notes: [(Text, Text)]) -> List<List<Text>> {
+pub fn shuffled_list(seed: u64, names_and_notes: [(Text, Text)]) -> List<List<Text>> {
   var rows: List<List<Text>> = [["name", "note", "ra", "dec", "exposure"]]
   for i, (name, note) in names_and_notes {
     rows.push([name, note, "05:30:00", "+22:30:00", "{i + 1}"])
@@ -150,6 +152,9 @@ fn shuffled_list(seed: u64, names_and_notes: [(Text, Text)]) -> List<List<Text>>
   rng.shuffle(edit order)
   rows.map(row => order.map(column => row[column]))
 }
+
+// Whether a list of those five columns would be refused for having this note.
+pub fn is_taken_for_a_row(note: Str) -> Bool { has_swallowed_row(note, 5) }
 
 test "whatever quotes are typed in a list, it's refused or each row is a target" (
   seed: u64,
@@ -168,41 +173,4 @@ test "a spreadsheet's note may have several lines, with commas and quotes" (seed
   var writer = csv.Writer.for_programs(',')
   for row in shuffled_list(seed, [("M1, the Crab", note), ("M2", note)]) { writer.write_row(row) }
   expect parse(writer.take_text(), ten_hours).map(target => target.seconds) == [1, 2]
-}
-
-const held = Pick { row: 0, not_before: midnight + 4500 }
-
-test "a new list only gains a not_before column if a row needs it" {
-  text = "name,ra,dec,exposure\na,1,1,1\n,,,\n\nb,2,2,2"
-  expect rewrite(text, ten_hours, []) == "name,ra,dec,exposure\n"
-  expect rewrite(text, ten_hours, [Pick { row: 1 }]) == "name,ra,dec,exposure\nb,2,2,2\n"
-  expect rewrite(text, ten_hours, [Pick { row: 1 }, held])
-    == "name,ra,dec,exposure,not_before\nb,2,2,2,\na,1,1,1,01:15:00\n"
-}
-
-test "a new list keeps the old one's headings, cells, line endings and byte-order mark" {
-  header = "\u{feff} Not_Before,NAME,ra,dec,exposure,note\r\n"
-  crab = " 23:00 , M1 ,05 30,+22.50,060,\"=2\"\", or\nless\"\r\n"
-  expect rewrite("{header}22:00,é,1,1,1,\r\n{crab}", ten_hours, [Pick { row: 1 }, held])
-    == "{header}{crab}01:15:00,é,1,1,1,\r\n"
-}
-
-type Second = Int where 0 <= it < 86_400
-
-test "a new list reads back with any note and any time, in any order of columns" (
-  seed: u64,
-  note: Text,
-  second: Second,
-) {
-  rows = shuffled_list(seed, [("M1", note), ("M2", "\r\n, \"")])
-  var writer = csv.Writer.for_programs(',')
-  for row in rows { writer.write_row(row) }
-  text = writer.take_text()
-  if has_swallowed_row(note, 5) { return }  // Such a list is refused.
-  targets = parse(text, ten_hours)
-
-  at = ten_hours.noon + second
-  new_text = rewrite(text, ten_hours, [Pick { row: 1 }, Pick { row: 0, not_before: at }])
-  expect parse(new_text, ten_hours) == [targets[1], Target { ..targets[0], not_before: at }]
-  expect csv.rows(new_text, ',').map(cells => copy cells[..5]) == [rows[0], rows[2], rows[1]]
 }

@@ -1,6 +1,6 @@
 // The list that a repair writes, and what was done to get it.
 import ./inputs { Inputs }
-import ./list_file { Pick }
+import ./list_writer { Pick }
 import ./pins
 import ./repair { Entry }
 
@@ -35,7 +35,7 @@ pub fn plan(given: Inputs, should_pin: Bool) -> NewList {
 pub fn NewList.to_csv(self, given: Inputs) -> Text {
   picks =
     @entries.map(entry => Pick { row: entry.row, not_before: entry.new_not_before(given.targets) })
-  list_file.rewrite(given.list, given.night, picks)
+  list_writer.rewrite(given.list, given.night, picks)
 }
 
 pub fn NewList.has_every_row(self, given: Inputs) -> Bool { @entries.size == given.targets.size }
