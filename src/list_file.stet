@@ -1,6 +1,7 @@
 // Reads an observing list from CSV.
 import csv
 import time
+import ./coordinates
 import ./night { Night }
 import ./sky { Coordinates, Instant }
 import ./visit { ExposureSeconds, Target }
@@ -86,27 +87,25 @@ fn read_target(row: csv.Reader, night: Night) -> Target {
 }
 
 fn read_star(row: csv.Reader) -> Coordinates {
-  ra = cell(row, "ra")
-  if may_have_lost_a_part(ra) {
-    fail invalid(row, "ra may have lost its hours: give all three parts, like 05:34:31.9")
+  right_ascension = coordinates.parse_right_ascension(cell(row, "ra")) catch problem {
+    fail invalid(row, ra_complaint(problem))
   }
 
-  right_ascension = parse_right_ascension(ra)
-    else fail invalid(row, "ra must be hours like 05:34:31.9, or degrees from 0 to below 360")
-
-  dec = cell(row, "dec")
-  if may_have_lost_a_part(dec) {
-    fail invalid(row, "dec may have lost its degrees: give all three parts, like +22:00:52")
+  declination = coordinates.parse_declination(cell(row, "dec")) catch problem {
+    fail invalid(row, dec_complaint(problem))
   }
 
-  declination = parse_declination(dec)
-    else fail invalid(row, "dec must be from -90 to 90 degrees, like +22:00:52 or 22.014")
   Coordinates { right_ascension, declination }
 }
 
-// A spreadsheet can take 05:14:32.3 for a time, and save it as 14:32.3.
-fn may_have_lost_a_part(coordinate: Str) -> Bool {
-  coordinate.count(":") == 1 and coordinate.has('.')
+table ra_complaint(problem: coordinates.Problem) -> Str {
+  :unreadable           => "ra must be hours like 05:34:31.9, or degrees from 0 to below 360"
+  :may_have_lost_a_part => "ra may have lost its hours: give all three parts, like 05:34:31.9"
+}
+
+table dec_complaint(problem: coordinates.Problem) -> Str {
+  :unreadable           => "dec must be from -90 to 90 degrees, like +22:00:52 or 22.014"
+  :may_have_lost_a_part => "dec may have lost its degrees: give all three parts, like +22:00:52"
 }
 
 // On the 12-hour clock, 09:30 would be read as the next morning, and so be no deadline at all.
@@ -130,39 +129,3 @@ fn cell(row: csv.Reader, column: Str) -> Text { (row.get(column) else "").trim()
 fn invalid(row: csv.Reader, message: Str) -> Invalid { Invalid { line: row.line, message } }
 
 fn parse_seconds(text: Str) -> ExposureSeconds? { ExposureSeconds.of(try text.to_int()) }
-
-fn parse_right_ascension(text: Str) -> F64? {
-  degrees = text.to_float() else (15.0 * try parse_sexagesimal(text))
-  if 0.0 <= degrees < 360.0 { degrees } else { none }
-}
-
-fn parse_declination(text: Str) -> F64? {
-  degrees = text.to_float() else try parse_signed_sexagesimal(text)
-  if -90.0 <= degrees <= 90.0 { degrees } else { none }
-}
-
-// The sign covers all the parts, even in -00:30:00.
-fn parse_signed_sexagesimal(text: Str) -> F64? {
-  if text.strip_prefix("-") is some(rest) { return -(try parse_sexagesimal(rest)) }
-  parse_sexagesimal(text.trim_prefix("+"))
-}
-
-// Reads two or three parts, with colons or spaces, such as 12:34:56.7 or 12 34.9.
-fn parse_sexagesimal(text: Str) -> F64? {
-  parts = if text.has(':') { text.split(':').list() } else { text.words().list() }
-  match parts {
-    [whole, minutes] => (try parse_whole(whole)) + (try parse_sixtieths(minutes))
-    [whole, minutes, seconds] if not minutes.has('.') => (try parse_whole(whole))
-      + (try parse_sixtieths(minutes))
-      + (try parse_sixtieths(seconds)) / 60.0
-    else => none
-  }
-}
-
-fn parse_whole(text: Str) -> F64? { F64(try text.parse_digits(10)) }
-
-fn parse_sixtieths(text: Str) -> F64? {
-  if not text.bytes.all(byte => byte.is_digit() or byte == '.') { return none }
-  count = try text.to_float()
-  if count < 60.0 { count / 60.0 } else { none }
-}

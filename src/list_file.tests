@@ -24,21 +24,6 @@ test "columns may be in any order or case, and times run on past midnight" {
   expect parse(text, ten_hours) == [crab]
 }
 
-test "a right ascension is hours if it has parts, and otherwise degrees" {
-  expect parse_right_ascension(each("05:30:00", "5 30  00.0", "05:30", "82.5")) == 82.5
-  expect (parse_right_ascension("05:34:31.94") else 0.0).is_near(83.63308, 0.00001)
-  expect parse_right_ascension(each("24:00:00", "360", "-1", "5:60:00", "5:0:60", "nan", ""))
-    is none
-  expect parse_right_ascension(each("5::0", "5:-1:0", "5:1.5:0", "5.5:1", "1:2:3:4")) is none
-}
-
-test "a declination keeps its sign when its degrees are zero" {
-  expect parse_declination("-00:30:00") == -0.5
-  expect parse_declination("-16 45") == -16.75
-  expect parse_declination(each("+90:00:00", "90")) == 90.0
-  expect parse_declination(each("90:00:01", "-91", "+-5:00", "--5:00", "++5:00")) is none
-}
-
 fn star_of(ra_and_dec: Str) -> Coordinates {
   parse("name,ra,dec,exposure\nx,{ra_and_dec},1\n", ten_hours)[0].star
 }
