@@ -1,23 +1,21 @@
 import random
-import ./fixtures { dubhe, hamal, hanle, midnight, regulus, sirius, ten_hours }
+import ./fixtures { dubhe, hamal, hanle, midnight, regulus, sirius, target_of, ten_hours }
 import ./mount
 import ./schedule { follow }
 import ./sky { Coordinates, Instant }
 import ./skyline { Skyline }
 import ./visit { Target }
 
-fn target(star: Coordinates, seconds: Int = 60) -> Target { Target { name: "x", star, seconds } }
-
 // The third visit has to unwind, and `rest` come after it.
 fn after_unwinding(rest: List<Target>) -> Schedule {
-  first: List<Target> = [target(regulus), target(sirius), target(hamal)]
+  first: List<Target> = [target_of(regulus), target_of(sirius), target_of(hamal)]
   follow(hanle(), ten_hours, midnight, first + rest)
 }
 
 fn delays_in(schedule: Schedule) -> Map<Int, Delay> { find(hanle(), ten_hours, schedule) }
 
 test "later targets would start when they do on a mount with no cables" {
-  actual = after_unwinding([target(dubhe), target(regulus)])
+  actual = after_unwinding([target_of(dubhe), target_of(regulus)])
   targets = actual.visits.map(visit => visit.target)
   free = follow(without_cable_limits(hanle()), ten_hours, midnight, targets)
   delays = delays_in(actual)
@@ -32,12 +30,12 @@ test "later targets would start when they do on a mount with no cables" {
 }
 
 test "a wait absorbs the delay" {
-  held = Target { ..target(dubhe), not_before: midnight + 3600 }
-  expect delays_in(after_unwinding([held, target(regulus)])).keys() == [2]
+  held = target_of(dubhe, not_before: midnight + 3600)
+  expect delays_in(after_unwinding([held, target_of(regulus)])).keys() == [2]
 }
 
 test "a second unwinding adds to the first" {
-  actual = after_unwinding([dubhe, regulus, sirius, hamal].map(star => target(star)))
+  actual = after_unwinding([dubhe, regulus, sirius, hamal].map(star => target_of(star)))
   delays = delays_in(actual)
   expect (delays[6].turns, delays[6].last_turn) == (2, 6)
 
@@ -46,15 +44,15 @@ test "a second unwinding adds to the first" {
 }
 
 test "a setting target loses the delay from its exposure, and passes none on" {
-  actual = after_unwinding([target(hamal, 9000), target(dubhe)])
+  actual = after_unwinding([target_of(hamal, 9000), target_of(dubhe)])
   delays = delays_in(actual)
   expect delays.keys() == [2, 3]
   expect delays[3].start + delays[3].seconds == actual.visits[3].end().at
 }
 
 test "a delay can cost a target its whole exposure" {
-  until_dawn = after_unwinding([target(dubhe, 90_000)]).visits[3].exposure.seconds()
-  actual = after_unwinding([target(dubhe, until_dawn), target(dubhe)])
+  until_dawn = after_unwinding([target_of(dubhe, 90_000)]).visits[3].exposure.seconds()
+  actual = after_unwinding([target_of(dubhe, until_dawn), target_of(dubhe)])
   expect actual.visits[4].is_skipped()
   expect delays_in(actual)[4].seconds == 60
 }
@@ -71,17 +69,17 @@ fn crosses_skyline(star: Coordinates) -> Instant {
 }
 
 test "a delay that gives a target time to rise isn't blamed for what follows" {
-  start = after_unwinding([target(dubhe)]).visits[3].exposure.start
-  filler = target(dubhe, crosses_skyline(arcturus) - start)
-  actual = after_unwinding([filler, target(arcturus, 3600), target(dubhe)])
+  start = after_unwinding([target_of(dubhe)]).visits[3].exposure.start
+  filler = target_of(dubhe, crosses_skyline(arcturus) - start)
+  actual = after_unwinding([filler, target_of(arcturus, 3600), target_of(dubhe)])
   expect actual.is_as_planned()
   expect delays_in(actual).keys() == [2, 3]
 }
 
 test "an unwinding is blamed even if its target only rose in time because of an earlier one" {
-  start = after_unwinding([target(sirius)]).visits[3].exposure.start
-  filler = target(sirius, crosses_skyline(arcturus) - start - 100)
-  actual = after_unwinding([filler, target(arcturus), target(regulus)])
+  start = after_unwinding([target_of(sirius)]).visits[3].exposure.start
+  filler = target_of(sirius, crosses_skyline(arcturus) - start - 100)
+  actual = after_unwinding([filler, target_of(arcturus), target_of(regulus)])
   expect actual.visits[4].unwinds()
 
   delays = delays_in(actual)
@@ -98,7 +96,7 @@ test "exposure that the cable limit would have cut anyway isn't blamed on the un
   site.mount.parked = mount.Pointing { winding: 370_000, altitude: 40_000 }
   site.mount.azimuth.min = 20_000
 
-  actual = follow(site, ten_hours, midnight, [target(dubhe, 4 * 3600)])
+  actual = follow(site, ten_hours, midnight, [target_of(dubhe, 4 * 3600)])
   cut = actual.visits[0]
   expect cut.unwinds() and cut.exposure.stop?.obstacle == :cable_limit
   delay = find(site, ten_hours, actual)[0]
@@ -113,7 +111,7 @@ test "every target that a delay pushes past dawn is blamed on it, however far ar
   southwest = Coordinates { right_ascension: 155.0, declination: -15.0 }
   northwest = Coordinates { right_ascension: 120.0, declination: 40.0 }
   northeast = Coordinates { right_ascension: 230.0, declination: 58.0 }
-  targets = [southwest, northwest, northeast, northeast].map(star => target(star, 30))
+  targets = [southwest, northwest, northeast, northeast].map(star => target_of(star, 30))
 
   actual = follow(site, ten_hours, ten_hours.dawn - 400, targets)
   expect actual.visits[0].unwinds() and actual.visits[1..].all(visit => visit.is_skipped())
@@ -122,9 +120,9 @@ test "every target that a delay pushes past dawn is blamed on it, however far ar
 
 test "a delay that blocks one target is still blamed for making the next one late" {
   elnath = Coordinates { right_ascension: 81.5730, declination: 28.6075 }
-  start = after_unwinding([target(dubhe)]).visits[3].exposure.start
-  filler = target(dubhe, crosses_skyline(hamal) - start - 60)
-  actual = after_unwinding([filler, target(hamal, 600), target(elnath)])
+  start = after_unwinding([target_of(dubhe)]).visits[3].exposure.start
+  filler = target_of(dubhe, crosses_skyline(hamal) - start - 60)
+  actual = after_unwinding([filler, target_of(hamal, 600), target_of(elnath)])
   expect actual.visits[4].is_skipped()
 
   free = without_cables_from(2, hanle(), actual).visits[3].exposure
@@ -134,9 +132,9 @@ test "a delay that blocks one target is still blamed for making the next one lat
 }
 
 test "a series that a delay pushes past dawn is blamed on it to the last exposure that would fit" {
-  start = after_unwinding([target(dubhe)]).visits[3].exposure.start
-  filler = target(dubhe, ten_hours.dawn - start - 100)
-  actual = after_unwinding([filler] + List.filled(6, target(arcturus, 30)))
+  start = after_unwinding([target_of(dubhe)]).visits[3].exposure.start
+  filler = target_of(dubhe, ten_hours.dawn - start - 100)
+  actual = after_unwinding([filler] + List.filled(6, target_of(arcturus, 30)))
   expect actual.visits[4..].all(visit => visit.is_skipped())
 
   free = without_cables_from(2, hanle(), actual).visits[2..].map(visit => visit.exposure.seconds())
@@ -146,11 +144,11 @@ test "a series that a delay pushes past dawn is blamed on it to the last exposur
 
 // Exposures of a minute, timed 65 s apart.
 fn series(star: Coordinates, first: Instant, count: Size) -> List<Target> {
-  List.filled_by(count, i => Target { ..target(star), not_before: first + 65 * i })
+  List.filled_by(count, i => target_of(star, not_before: first + 65 * i))
 }
 
 test "the quicker night tracks through the waits that the real one is too late for" {
-  first = after_unwinding([target(dubhe)]).visits[3].exposure.start - 30
+  first = after_unwinding([target_of(dubhe)]).visits[3].exposure.start - 30
   delays = delays_in(after_unwinding(series(dubhe, first, 10)))
   expect delays.keys() == [2, 3, 4, 5, 6, 7, 8]
   for i in 0..6 { expect delays[3 + i].start == first + 65 * i }
@@ -168,8 +166,9 @@ test "the quicker night doesn't track into an exposure that would overwind, but 
     == [66, 130, 195]
 }
 
-// Half of these are ringed by masts, so that a few minutes often decide whether a target is hidden.
-fn random_site(edit rng: random.Rng) -> Site {
+// The mount is quick and its cables are short, so that a night has many unwindings. Half of these
+// sites are ringed by masts, so that a few minutes often decide whether a target is hidden.
+fn random_unwinding_site(edit rng: random.Rng) -> Site {
   var site = hanle()
   site.mount.azimuth.min = -rng.between(150_000, 300_000)
   site.mount.azimuth.max = rng.between(150_000, 300_000)
@@ -200,7 +199,7 @@ fn random_night(site: Site, edit rng: random.Rng) -> Schedule {
     }
 
     not_before: Instant? = if rng.chance(0.1) { start + 200 * i + rng.below(600) } else { none }
-    targets.push(Target { ..target(star, rng.between(1, 200)), not_before })
+    targets.push(target_of(star, rng.between(1, 200), not_before: not_before))
   }
 
   follow(site, ten_hours, start, targets)
@@ -285,7 +284,7 @@ fn expect_delays_from(first: Int, site: Site, actual: Schedule, delays: Map<Int,
 
 fn expect_delays_in_random_night(seed: u64) {
   var rng = random.new(seed)
-  site = random_site(edit rng)
+  site = random_unwinding_site(edit rng)
   untimed = random_night(site, edit rng)
   expect_delays_in(site, untimed)
   expect_delays_in(site, with_timed_repeats(site, untimed, edit rng))
@@ -315,7 +314,7 @@ test "a mount with no cables is no guide once the quicker night unwinds to a tar
 
 test "whatever came before it, an unwinding is blamed for at least its own turn" (seed: u64) {
   var rng = random.new(seed)
-  site = random_site(edit rng)
+  site = random_unwinding_site(edit rng)
   actual = random_night(site, edit rng)
   delays = find(site, ten_hours, actual)
 

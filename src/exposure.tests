@@ -1,5 +1,6 @@
-import ./fixtures { castor, dubhe, hamal, hanle, midnight, regulus, sirius, ten_hours }
-import ./skyline { Skyline }
+import ./fixtures {
+  castor, dubhe, hamal, hanle, hanle_with_spire, midnight, regulus, sirius, ten_hours,
+}
 
 // Starts with the winding between -90 and 270 degrees, which the cables allow.
 fn from_midnight(site: Site, star: Coordinates, seconds: Int) -> Exposure {
@@ -23,13 +24,7 @@ test "a setting star is followed down to the skyline" {
 }
 
 test "a thin spire interrupts an exposure whose ends are both clear" {
-  var site = hanle()
-  site.skyline = Skyline([
-    Direction { azimuth: 189_990, altitude: 10_000 },
-    Direction { azimuth: 190_000, altitude: 80_000 },
-    Direction { azimuth: 190_010, altitude: 10_000 },
-  ])
-
+  site = hanle_with_spire(Direction { azimuth: 190_000, altitude: 80_000 }, half_width: 10)
   expect from_midnight(site, sirius, 3600).stop?.obstacle == :skyline
 }
 

@@ -1,4 +1,4 @@
-import ./fixtures { castor, hamal, hanle, midnight, regulus, sirius, ten_hours }
+import ./fixtures { castor, hamal, hanle, midnight, regulus, sirius, target_of, ten_hours }
 import ./mount { Pointing }
 import ./sky { Coordinates, Instant }
 import ./visit { State, Target, observe }
@@ -6,11 +6,7 @@ import ./visit { State, Target, observe }
 // The findings for an hour's exposure, when the mount begins wound to 180 degrees.
 fn findings(site: Site, star: Coordinates, at: Instant = midnight) -> List<Text> {
   from = State { at, pointing: Pointing { winding: 180_000, altitude: 40_000 } }
-  describe(site, ten_hours, observe(site, ten_hours, from, Target {
-    name: "x",
-    star,
-    seconds: 3600,
-  }))
+  describe(site, ten_hours, observe(site, ten_hours, from, target_of(star, 3600)))
 }
 
 test "each of the mount's limits is named" {
@@ -44,7 +40,7 @@ test "a target that would set during the unwinding shows both causes" {
 
 test "a delay is only explained if it made a target late, or cost it some exposure" {
   from = State { at: midnight, pointing: hanle().mount.parked }
-  target = Target { name: "x", star: regulus, seconds: 60 }
+  target = target_of(regulus, 60)
   delay = Delay { turns: 2, last_turn: 6, start: midnight + 9, seconds: 60 }
   expect cost_of_delay(ten_hours, observe(hanle(), ten_hours, from, target), delay, "#7 M1") is none
 
@@ -55,7 +51,7 @@ test "a delay is only explained if it made a target late, or cost it some exposu
 
 test "without its delay, a target that would start exactly at start_by is on time" {
   from = State { at: midnight, pointing: hanle().mount.parked }
-  target = Target { name: "x", star: regulus, seconds: 60, start_by: midnight + 9 }
+  target = target_of(regulus, 60, start_by: midnight + 9)
   delay = Delay { turns: 1, last_turn: 6, start: midnight + 9, seconds: 60 }
   expect cost_of_delay(ten_hours, observe(hanle(), ten_hours, from, target), delay, "#7 M1")
     == "Without the unwinding for #7 M1, it would start at 00:00:09 and be on time."
@@ -72,7 +68,7 @@ test "a row that would have to unwind says just what a mount with longer cables 
   until_dawn: Seconds,
 ) {
   star = Coordinates { right_ascension: F64(right_ascension), declination: F64(declination) }
-  target = Target { name: "x", star, seconds }
+  target = target_of(star, seconds)
   pointing = Pointing { winding: each(-270_000, 270_000), altitude: 40_000 }
   from = State { at: ten_hours.dawn - until_dawn, pointing }
   sentences = describe(hanle(), ten_hours, observe(hanle(), ten_hours, from, target))

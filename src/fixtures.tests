@@ -1,4 +1,4 @@
-// An observatory and a night for the tests to share.
+// Observatories, nights, stars and targets for the tests to share.
 import random
 import ./angles { Direction }
 import ./mount { Axis, Mount, Pointing }
@@ -6,6 +6,7 @@ import ./night { Night }
 import ./site { Site }
 import ./sky { Coordinates, Instant, Place }
 import ./skyline { Skyline }
+import ./visit { Target }
 
 // The skyline is level at 10 degrees, and the mount turns a degree a second.
 pub fn hanle() -> Site {
@@ -22,6 +23,17 @@ pub fn hanle() -> Site {
     },
     skyline: Skyline([Direction { azimuth: 0, altitude: 10_000 }]),
   }
+}
+
+// Hanle with one spire on its skyline, which falls away within `half_width` on each side.
+pub fn hanle_with_spire(top: Direction, half_width: Int) -> Site {
+  var site = hanle()
+  site.skyline = Skyline([
+    Direction { azimuth: top.azimuth - half_width, altitude: 10_000 },
+    top,
+    Direction { azimuth: top.azimuth + half_width, altitude: 10_000 },
+  ])
+  site
 }
 
 // Midnight in India, at the end of 8 January 2027.
@@ -41,6 +53,16 @@ pub const hamal = Coordinates { right_ascension: 31.7934, declination: 23.4624 }
 pub const regulus = Coordinates { right_ascension: 152.0930, declination: 11.9672 }
 pub const dubhe = Coordinates { right_ascension: 165.9320, declination: 61.7510 }
 pub const castor = Coordinates { right_ascension: 113.6495, declination: 31.8883 }
+
+// The two times are easy to mix up, so pass them by their labels.
+pub fn target_of(
+  star: Coordinates,
+  seconds: Int = 60,
+  not_before: Instant? = none,
+  start_by: Instant? = none,
+) -> Target {
+  Target { name: "x", star, seconds, not_before, start_by }
+}
 
 // Hanle with a random mount and skyline. The mount may be slow, or have little cable or plenty.
 pub fn random_site(edit rng: random.Rng) -> Site {

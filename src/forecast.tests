@@ -1,6 +1,6 @@
 import random
 import ./fixtures {
-  half_hour, hanle, midnight, one_of, random_site, random_star, regulus, ten_hours,
+  half_hour, hanle, midnight, one_of, random_site, random_star, regulus, target_of, ten_hours,
 }
 import ./mount { Pointing }
 import ./night { Night }
@@ -83,7 +83,7 @@ test "they agree over a whole night, at any latitude, and for exposures of hours
   var from = State { at: ten_hours.dusk, pointing: site.mount.parked }
   for _ in 0..3 {
     seconds = 1 + rng.below(one_of(edit rng, [100, 20_000]))
-    target = Target { name: "x", star, seconds, not_before: from.at + rng.below(15_000) }
+    target = target_of(star, seconds, not_before: from.at + rng.below(15_000))
     from = compared_at_edges(site, ten_hours, course, from, target).end()
   }
 }
@@ -96,7 +96,7 @@ test "both go as far as a second lap, if the first is past the cables too" {
 
   // No real mount is parked so far past its limit, but both have to try the same ways.
   from = State { at: midnight, pointing: Pointing { winding: 820_000, altitude: 40_000 } }
-  target = Target { name: "x", star: regulus, seconds: 60 }
+  target = target_of(regulus, 60)
   expect compared(site, half_hour, course, from, target).laps == -2
 }
 
@@ -116,7 +116,7 @@ test "a star that comes right to the mount needs no settling" {
   site.mount.settle_seconds = 600
   course = Course(site, half_hour, regulus, half_hour.dusk)
   from = State { at: half_hour.dusk, pointing: course.pointing(half_hour.dusk + 100, 0) }
-  visit = compared(site, half_hour, course, from, Target { name: "x", star: regulus, seconds: 60 })
+  visit = compared(site, half_hour, course, from, target_of(regulus, 60))
   expect visit.exposure.start == half_hour.dusk + 100
 }
 
@@ -128,7 +128,7 @@ test "they agree on the very seconds at which a star begins and ceases to outrun
   for phase in course.during(half_hour.dusk, half_hour.dawn) {
     for at in [phase.first, phase.last].filter(at => at <= half_hour.dawn) {
       from = State { at, pointing: course.pointing(at, 0) }
-      target = Target { name: "x", star: star, seconds: 1 }
+      target = target_of(star, 1)
       _ = compared(site, half_hour, course, from, target)
       _ = compared(
         site,
@@ -147,9 +147,5 @@ test "an exposure of any length can be asked about" {
   site = hanle()
   course = Course(site, half_hour, regulus, half_hour.dusk)
   from = State { at: midnight, pointing: site.mount.parked }
-  _ = compared(site, half_hour, course, from, Target {
-    name: "x",
-    star: regulus,
-    seconds: Int.max_value(),
-  })
+  _ = compared(site, half_hour, course, from, target_of(regulus, Int.max_value()))
 }

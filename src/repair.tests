@@ -1,12 +1,13 @@
 import random
 import ./fixtures {
   dubhe, half_hour, hamal, hanle, midnight, one_of, random_site, random_star, regulus, sirius,
+  target_of,
 }
 import ./sky { Coordinates }
 import ./visit { Visit }
 
-// The model follows the ticket's words. It checks each list that it tries in full, with no
-// forecast.
+// The model follows the four steps under "Repairing a list" in README.md. It checks each list that
+// it tries in full, with no forecast, and must share no code with the search.
 data Model { site: Site, start: Instant }
 
 fn Model.visits(self, entries: [Entry]) -> List<Visit> {
@@ -210,14 +211,14 @@ fn random_idle_night(edit rng: random.Rng) -> (Model, List<Target>) {
 
   var rows: List<Target> = [
     timed_row(one_of(edit rng, [sirius, regulus]), 600 + rng.below(700)),
-    row(random_star(edit rng), 60),
+    target_of(random_star(edit rng), 60),
     timed_row(dubhe, 1740),
   ]
   for i, visit in schedule.follow(model.site, half_hour, midnight, rows).visits {
     rows[i].start_by = visit.exposure.start + rng.below(10)
   }
 
-  (model, rows + [row(star, 300 + rng.below(200))])
+  (model, rows + [target_of(star, 300 + rng.below(200))])
 }
 
 test "no row is left out that some minute of idle time would serve" {
@@ -231,38 +232,38 @@ test "no row is left out that some minute of idle time would serve" {
   }
 }
 
-fn row(star: Coordinates, seconds: Int, start_by: Instant? = none) -> Target {
-  Target { name: "x", star, seconds, start_by }
-}
-
 fn planned(targets: [Target]) -> Repair { plan(hanle(), half_hour, midnight, targets) }
 
 test "a row with a start_by sets aside the fewest rows that it can" {
-  filler = row(regulus, 300)
-  expect planned([filler, filler, filler, row(regulus, 60, midnight + 500)]).set_aside == [1, 2]
+  filler = target_of(regulus, 300)
+  urgent = target_of(regulus, 60, start_by: midnight + 500)
+  expect planned([filler, filler, filler, urgent]).set_aside == [1, 2]
 }
 
 test "a row that can't make room sets no other aside" {
-  urgent = row(sirius, 60, midnight + 400)
-  expect planned([row(regulus, 400, midnight + 200), row(regulus, 60), urgent]).set_aside == [2]
-  expect planned([row(regulus, 400), row(sirius, 60, midnight + 10)]).set_aside == [1]
+  first = target_of(regulus, 400, start_by: midnight + 200)
+  urgent = target_of(sirius, 60, start_by: midnight + 400)
+  expect planned([first, target_of(regulus, 60), urgent]).set_aside == [2]
+
+  too_urgent = target_of(sirius, 60, start_by: midnight + 10)
+  expect planned([target_of(regulus, 400), too_urgent]).set_aside == [1]
 }
 
 fn order_of(repair: Repair) -> List<Int> { repair.entries.map(entry => entry.row) }
 
 test "a row with a start_by is put back before one without" {
-  timed = Target { ..row(regulus, 600, midnight + 1000), not_before: midnight + 1000 }
-  targets = [timed, row(regulus, 700), row(regulus, 700, midnight + 200)]
+  timed = target_of(regulus, 600, not_before: midnight + 1000, start_by: midnight + 1000)
+  targets = [timed, target_of(regulus, 700), target_of(regulus, 700, start_by: midnight + 200)]
   expect order_of(planned(targets)) == [2, 0]
 }
 
 fn timed_row(star: Coordinates, seconds_after_midnight: Int) -> Target {
-  Target { ..row(star, 60), not_before: midnight + seconds_after_midnight }
+  target_of(star, 60, not_before: midnight + seconds_after_midnight)
 }
 
 test "a series takes two rows of the old list with one star, each with its own not_before" {
   // The long row only fits at the front, where it makes the first row start later.
-  rows: List<Target> = [timed_row(regulus, 800), timed_row(sirius, 1700), row(regulus, 1000)]
+  rows: List<Target> = [timed_row(regulus, 800), timed_row(sirius, 1700), target_of(regulus, 1000)]
   expect order_of(planned(rows)) == [2, 0, 1]
 
   // The second row of a series counts even if it's left out.
@@ -281,7 +282,7 @@ test "a series row may start sooner" {
   var site = hanle()
   site.mount.parked.winding = 10_000
   last = Target { ..timed_row(hamal, 0), seconds: 400 }
-  targets = [timed_row(sirius, 900), timed_row(hamal, 0), last, row(hamal, 500)]
+  targets = [timed_row(sirius, 900), timed_row(hamal, 0), last, target_of(hamal, 500)]
   repair = plan(site, half_hour, midnight, targets)
   expect order_of(repair) == [3, 0, 1, 2]
 }
@@ -293,11 +294,11 @@ test "a minute of idle time is only tried if the exposure would end by the next 
   // The second stays below 30 degrees.
   star = each(sirius, Coordinates { ..sirius, declination: -35.0 })
   site.mount.parked.winding = sky.star_direction(site.place, star, midnight + 270).azimuth - 180_000
-  rows: List<Target> = [timed_row(star, 900), row(hamal, 600, midnight + 1100)]
+  rows: List<Target> = [timed_row(star, 900), target_of(hamal, 600, start_by: midnight + 1100)]
 
-  fits = plan(site, half_hour, midnight, rows + [row(star, 600)])
+  fits = plan(site, half_hour, midnight, rows + [target_of(star, 600)])
   expect order_of(fits) == [2, 0, 1] and fits.entries[0].target.not_before == midnight + 300
-  too_long = row(star, each(601, Int.max_value()))
+  too_long = target_of(star, each(601, Int.max_value()))
   expect order_of(plan(site, half_hour, midnight, rows + [too_long])) == [0, 1]
 }
 
@@ -307,16 +308,17 @@ const rising = Coordinates { right_ascension: 171.0, declination: 15.0 }
 fn altitude_of_rising(at: Instant) -> Int { sky.star_direction(hanle().place, rising, at).altitude }
 
 test "a row that's put back waits for the first minute at 30 degrees, if it has time to" {
-  last = Target { ..row(regulus, 60), not_before: half_hour.dawn - 60 }
-  held = planned([last, row(rising, 60)]).entries[0].target.not_before else panic("it has to wait")
+  last = target_of(regulus, 60, not_before: half_hour.dawn - 60)
+  held =
+    planned([last, target_of(rising, 60)]).entries[0].target.not_before else panic("it has to wait")
   expect (held - midnight) % 60 == 0
   expect altitude_of_rising(held - 60) < 30_000 <= altitude_of_rising(held)
 
-  expect planned([last, row(rising, 1400)]).entries[0].target == row(rising, 1400)
+  expect planned([last, target_of(rising, 1400)]).entries[0].target == target_of(rising, 1400)
 }
 
 test "a list that passes is left as it is, even if its stars are low" {
-  targets = [row(rising, 60), row(sirius, 60)]
+  targets = [target_of(rising, 60), target_of(sirius, 60)]
   expect altitude_of_rising(midnight + 200) < 30_000
   expect planned(targets).entries.map(entry => entry.target) == targets
   expect planned(targets).set_aside.is_empty()

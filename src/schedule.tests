@@ -1,11 +1,10 @@
 import ./angles { Direction }
-import ./fixtures { dubhe, hamal, hanle, midnight, regulus, sirius, ten_hours }
+import ./fixtures { dubhe, hamal, hanle, midnight, regulus, sirius, target_of, ten_hours }
 import ./sky { Coordinates }
 import ./skyline { Skyline }
 
 test "going around the sky winds the cables until they have to unwind" {
-  targets =
-    [dubhe, regulus, sirius, hamal, dubhe].map(star => Target { name: "x", star, seconds: 60 })
+  targets = [dubhe, regulus, sirius, hamal, dubhe].map(star => target_of(star, 60))
   schedule = follow(hanle(), ten_hours, midnight, targets)
   expect schedule.visits.map(visit => visit.unwinding is not none)
     == [false, false, false, true, false]
@@ -111,7 +110,7 @@ test "if one long exposure would be whole, so is any series cut from it, on time
   frames: List<Frame>,
 ) {
   star = Coordinates { right_ascension: F64(hour * 15), declination: F64(declination) }
-  first = Target { name: "x", star, seconds: 1, not_before: midnight }
+  first = target_of(star, 1, not_before: midnight)
   var series: List<Target> = [first], end = midnight + 1
   for frame in frames {
     start = end + frame.pause
