@@ -25,6 +25,7 @@ SLACK = 0.001  # degrees between the two ways of finding a star, including the p
 SUN_SLACK = 0.005  # the same for the Sun
 PRINTED = 0.05  # degrees lost when an angle is printed
 DAY = 86400
+COLUMNS = ["name", "ra", "dec", "exposure", "not_before", "start_by"]
 
 Axis = namedtuple("Axis", "min max speed parked")
 Night = namedtuple("Night", "dusk dawn")
@@ -149,33 +150,55 @@ def draw_targets(rng, site, start, count):
     return targets
 
 
-def run(site, targets, start=None):
+def write_site(site):
     with open("site.json", "w") as file:
         json.dump(site.as_json(), file)
-    with open("list.csv", "w") as file:
-        file.write("name,ra,dec,exposure,not_before,start_by\n")
-        for (ra, dec), seconds, *times in targets:
-            shown = ",".join("" if at is None else clock(at) for at in times)
-            file.write(f"star,{ra},{dec},{seconds},{shown}\n")
-    command = [os.environ["PROGRAM"], "site.json", "list.csv", "--date", f"{site.date:%Y-%m-%d}"]
+
+
+def as_row(target, name="star"):
+    """The target's cells, in the order of COLUMNS."""
+    (ra, dec), seconds, *times = target
+    return [name, str(ra), str(dec), str(seconds), *("" if at is None else clock(at) for at in times)]
+
+
+def run(site, start, path, *options):
+    """Runs the program on site.json and the list at `path`. With no `start`, it starts at dusk."""
+    command = [os.environ["PROGRAM"], "site.json", path, "--date", f"{site.date:%Y-%m-%d}", *options]
     if start is not None:
         command += ["--start", clock(start)]
     return subprocess.run(command, capture_output=True, encoding="utf-8")
 
 
-def mend_deadlines(site, night, targets):
-    """Checks that the first start_by over an hour after dawn is refused, and mends all such rows."""
-    latest = night.dawn + 3600
-    slips = [i for i, target in enumerate(targets) if (target.start_by or latest) > latest]
-    if slips:
-        result = run(site, targets)
+def run_targets(site, targets, start=None):
+    """Writes the targets to list.csv, and runs the program on that."""
+    with open("list.csv", "w") as file:
+        file.writelines(",".join(row) + "\n" for row in [COLUMNS, *map(as_row, targets)])
+    return run(site, start, "list.csv")
+
+
+def latest_deadline(night):
+    return night.dawn + 3600
+
+
+def is_deadline_too_late(night, target):
+    return target.start_by is not None and target.start_by > latest_deadline(night)
+
+
+def audit_deadlines(site, night, targets):
+    """Checks that the first start_by that's over an hour after dawn is refused, if there is one."""
+    if slips := [i for i, target in enumerate(targets) if is_deadline_too_late(night, target)]:
+        result = run_targets(site, targets)
         assert (result.returncode, result.stdout) == (2, "")
         assert re.search(f"line {slips[0] + 2}: start_by .* 24-hour clock", result.stderr), result.stderr
         seen["start_by refused"] += 1
 
-    for i in slips:
-        is_held_later = (targets[i].not_before or latest) > latest
-        targets[i] = targets[i]._replace(start_by=None if is_held_later else latest)
+
+def with_accepted_deadline(night, target):
+    """A start_by that's too late becomes the latest allowed, or goes if not_before is after that."""
+    if not is_deadline_too_late(night, target):
+        return target
+    latest = latest_deadline(night)
+    return target._replace(start_by=None if (target.not_before or latest) > latest else latest)
 
 
 # In the model below, `lean` is 1 to give the telescope the benefit of the slack, or -1 to deny it.
@@ -487,15 +510,17 @@ def read_stop(site, finding):
 def audit(seed, count):
     rng = random.Random(seed)
     site = Site(rng)
-    night = audit_night(site, run(site, []))
+    write_site(site)
+    night = audit_night(site, run_targets(site, []))
     if not night:
         return
 
     asked = rng.choice([None, rng.randint(site.noon, night.dawn), rng.randint(*night)])
     start = night.dusk if asked is None else asked
-    targets = draw_targets(rng, site, max(start, night.dusk), count)
-    mend_deadlines(site, night, targets)
-    result = run(site, targets, asked)
+    drawn = draw_targets(rng, site, max(start, night.dusk), count)
+    audit_deadlines(site, night, drawn)
+    targets = [with_accepted_deadline(night, target) for target in drawn]
+    result = run_targets(site, targets, asked)
     assert audit_night(site, result) == night
     _, table, *findings, summary = result.stdout.split("\n\n")
     findings = {text.split()[0]: text for text in findings}

@@ -4,11 +4,14 @@ import csv
 import os
 import random
 import re
-import subprocess
 import sys
 from collections import Counter
+from functools import partial
 
-from audit import SLACK, Site, audit_night, clock, draw_targets, is_within, mend_deadlines, run
+from audit import (
+    COLUMNS, SLACK, Site, as_row, audit_deadlines, audit_night, clock, draw_targets, is_within, run,
+    run_targets, with_accepted_deadline, write_site,
+)
 
 JUST_RISEN = [127, 135, 302]  # About one seed in 50 has a row that's pinned to its second.
 
@@ -95,22 +98,19 @@ def check_pins(site, plan, source, unpinned, rows):
 def check(seed):
     rng = random.Random(seed)
     site = Site(rng)
-    night = audit_night(site, run(site, []))
+    write_site(site)
+    night = audit_night(site, run_targets(site, []))
     if not night:
         return
 
     start = rng.randint(site.noon, night.dawn)
-    targets = draw_targets(rng, site, max(start, night.dusk), 20)
-    mend_deadlines(site, night, targets)
-    run(site, targets, start)
-    old = [{**row, "name": f"star {number}"} for number, row in enumerate(read("list.csv"), 1)]
+    drawn = draw_targets(rng, site, max(start, night.dusk), 20)
+    audit_deadlines(site, night, drawn)
+    targets = [with_accepted_deadline(night, target) for target in drawn]
+    old = [dict(zip(COLUMNS, as_row(target, f"star {n}"))) for n, target in enumerate(targets, 1)]
     write("list.csv", old)
 
-    def plan(path, *more):
-        options = ["--date", f"{site.date:%Y-%m-%d}", "--start", clock(start), *more]
-        command = [os.environ["PROGRAM"], "site.json", path, *options]
-        return subprocess.run(command, capture_output=True, encoding="utf-8")
-
+    plan = partial(run, site, start)
     repaired = plan("list.csv", "--repair", f"{seed}.csv")
     assert not repaired.stderr, repaired.stderr
     report, fates = repaired.stdout.rsplit("\n\n", 1)

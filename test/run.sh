@@ -54,17 +54,21 @@ idle_list() {
 # Takes one of those kinds of list, its size, a limit on processor time, which a busy machine doesn't
 # eat into, and any option for the repair. The new list has to pass, with the same report.
 expect_repair() {
-  "$1" "$2" > list.csv
-  shift
-  rm -f "new$1.csv"
+  make_list=$1
+  rows=$2
+  cpu_seconds=$3
+  option=${4:-}
+
+  "$make_list" "$rows" > list.csv
+  rm -f new.csv
   (
-    ulimit -t "$2"
+    ulimit -t "$cpu_seconds"
     expect_exit 1 "$PROGRAM" "$examples/hanle.json" list.csv --date 2027-01-08 \
-      --repair "new$1.csv" ${3:-}
+      --repair new.csv $option
   )
-  [ $(($(grep -c 'left out' out) + $(grep -c '^star' "new$1.csv"))) = "$1" ]
+  [ $(($(grep -c 'left out' out) + $(grep -c '^star' new.csv))) = "$rows" ]
   grep -v -e '^Row ' -e '^Pinned ' out > shown
-  expect_exit 0 "$PROGRAM" "$examples/hanle.json" "new$1.csv" --date 2027-01-08
+  expect_exit 0 "$PROGRAM" "$examples/hanle.json" new.csv --date 2027-01-08
   echo | cat out - | diff shown -
 }
 
