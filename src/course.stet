@@ -1,4 +1,5 @@
 // A star's whole night, worked out once, so that any part of it can be looked up at little cost.
+// Its conditions restate the obstacles in exposure.stet, and have to change with them.
 import ./angles { Direction, degree, full_turn }
 import ./clear { Stretch }
 import ./mount { Pointing }

@@ -1,4 +1,7 @@
 // Follows one star across the sky a second at a time, until its exposure is done or has to stop.
+//
+// course.stet and forecast.stet restate what stops an exposure, for speed, so a change to that has
+// to be made there too. forecast.tests compares the two.
 import ./angles { Direction, full_turn, half_turn }
 import ./mount { Axis, Mount, Pointing }
 import ./site { Site }

@@ -1,7 +1,8 @@
 // Says whether a row would be good, which is whole and on time, without following each second.
 //
-// A repair asks that millions of times. The rules are those of visit.stet and tracking.stet, so a
-// change to them has to be made here too, and the tests compare the two.
+// A repair asks that millions of times. The rules are those of visit.stet, tracking.stet and
+// exposure.stet, so a change to them has to be made here too. forecast.tests compares the two,
+// which only catches a slip for as long as they're kept apart.
 import ./course { Course }
 import ./exposure { mount_obstacle }
 import ./mount { Mount }
@@ -65,6 +66,9 @@ fn turned_way(
     1
   }
 
+  // These are in order of length, so the first that's whole has the shortest turn. A star circles
+  // at most about once in a night, so a third lap can't make room that the second didn't. `observe`
+  // in visit.stet keeps the same order.
   for laps in [back, -back, 2 * back, -2 * back] {
     way = catch_up(mount, night, course, from, ready, short.lap + laps)
     if way.outcome(course, target) is :whole { return way }

@@ -1,6 +1,9 @@
 // Keeps following a star through the wait between two of its exposures, so that there's no turn.
-import ./chase { Pursuit, pursuit_of }
+//
+// `tracked_way` in forecast.stet restates this rule for speed, so a change to it has to be made
+// there too. forecast.tests compares the two, and test/audit.py has a third copy as its model.
 import ./exposure { expose, faces, is_within, mount_obstacle }
+import ./motion_spec { Tracking, tracking_of }
 import ./mount { Pointing }
 import ./night { Night }
 import ./site { Site }
@@ -15,14 +18,14 @@ pub type Tracker { pub readonly site: Site, latest: Track? }
 // Where the mount points at each second from `start`, as far as it's been followed.
 type Track { star: Coordinates, start: Instant, path: List<Pointing> } where not path.is_empty()
 
-spec fn Track.pursuit(self, site: Site) -> Pursuit {
-  Pursuit { site, star: @star, start: @start, first: @path[0] }
+spec fn Track.tracking(self, site: Site) -> Tracking {
+  Tracking { site, star: @star, start: @start, first: @path[0] }
 }
 
 spec fn Track.is_followed(self, site: Site) -> Bool {
   @start + @path.size - 1 <= Int.max_value() and every i in 1..@path.size {
-    @pursuit(site).can_follow_at(@start + i)
-      and @pursuit(site).points_at(@start + i, @path[i])
+    @tracking(site).can_follow_at(@start + i)
+      and @tracking(site).points_at(@start + i, @path[i])
       and faces(site, @star, @start + i, @path[i])
   }
 }
@@ -32,12 +35,12 @@ spec fn Track.is_followed(self, site: Site) -> Bool {
 pub spec fn should_track(site: Site, night: Night, from: State, target: Target) -> Bool {
   start = max(night.dusk, target.not_before else night.dusk)
   exposed = from.star else return false
-  pursuit = pursuit_of(site, target.star, from)
+  tracking = tracking_of(site, target.star, from)
   from.at < start
     and target.star.is_same_as(exposed)
-    and pursuit.can_follow_until(start)
+    and tracking.can_follow_until(start)
     and any first: Pointing {
-      pursuit.points_at(start, first) and stays_within_cables(site, night, target, start, first)
+      tracking.points_at(start, first) and stays_within_cables(site, night, target, start, first)
     }
 }
 
@@ -83,9 +86,9 @@ pub fn Tracker.keep_tracking(edit self, night: Night, from: State, target: Targe
 fn Tracker.follow_until(edit self, star: Coordinates, from: State, end: Instant) -> Pointing? {
   require from.at < end
   claim identical(@site, old @site)
-  claim (result is not none) == pursuit_of(@site, star, from).can_follow_until(end)
+  claim (result is not none) == tracking_of(@site, star, from).can_follow_until(end)
   claim if result is some(last) {
-    pursuit_of(@site, star, from).points_at(end, last) and faces(@site, star, end, last)
+    tracking_of(@site, star, from).points_at(end, last) and faces(@site, star, end, last)
   }
 
   var track = match @latest.take() {
@@ -114,21 +117,21 @@ fn Track.is_of(self, star: Coordinates, from: State) -> Bool {
 // dawn don't matter.
 fn Track.extend(edit self, site: Site, end: Instant) {
   proved require @is_followed(site)
-  claim @is_followed(site) and identical(@pursuit(site), (old self).pursuit(site))
-  claim end < @start + @path.size or not @pursuit(site).can_follow_at(@start + @path.size)
+  claim @is_followed(site) and identical(@tracking(site), (old self).tracking(site))
+  claim end < @start + @path.size or not @tracking(site).can_follow_at(@start + @path.size)
 
   while @start + @path.size <= end {
-    invariant @is_followed(site) and identical(@pursuit(site), (old self).pursuit(site))
+    invariant @is_followed(site) and identical(@tracking(site), (old self).tracking(site))
 
     previous = @path[@path.size - 1]
     pointing = previous.toward(sky.star_direction(site.place, @star, @start + @path.size))
-    spec pursuit = @pursuit(site)
+    spec tracking = @tracking(site)
     spec at = @start + @path.size
-    prove pursuit.points_at(at - 1, previous)
-    prove pursuit.points_at(at, pointing) and faces(site, @star, at, pointing)
-    prove pursuit.can_follow_at(at) == (mount_obstacle(site.mount, previous, pointing) is none)
+    prove tracking.points_at(at - 1, previous)
+    prove tracking.points_at(at, pointing) and faces(site, @star, at, pointing)
+    prove tracking.can_follow_at(at) == (mount_obstacle(site.mount, previous, pointing) is none)
     if mount_obstacle(site.mount, previous, pointing) is not none { return }
     @path.push(pointing)
-    prove identical(@pursuit(site), pursuit)
+    prove identical(@tracking(site), tracking)
   }
 }

@@ -1,7 +1,10 @@
 // What the telescope does about one target: it waits if it has to, turns, and exposes.
+//
+// forecast.stet restates these rules for speed, so a change to them has to be made there too.
+// forecast.tests compares the two, and test/audit.py has a third copy as its model.
 import ./angles { full_turn }
-import ./chase { chase_of, pursuit_of }
 import ./exposure { Exposure, Stop, expose, faces, is_within }
+import ./motion_spec { chase_of, tracking_of }
 import ./mount { Pointing }
 import ./night { Night }
 import ./site { Site, without_cable_limits }
@@ -103,10 +106,10 @@ pub spec fn Visit.is_sound(self, site: Site, night: Night) -> Bool {
 // the exposure starts or is found to be blocked just then, at the winding that this led to.
 spec fn Visit.follows_through_wait(self, site: Site, night: Night) -> Bool {
   aim = @exposure.aim() else return false
-  pursuit = pursuit_of(site, @target.star, @from)
+  tracking = tracking_of(site, @target.star, @from)
   @exposure.start == max(night.dusk, @target.not_before else night.dusk)
-    and pursuit.can_follow_until(@exposure.start)
-    and pursuit.points_at(@exposure.start, aim)
+    and tracking.can_follow_until(@exposure.start)
+    and tracking.points_at(@exposure.start, aim)
     and @turn_seconds == 0
     and @unwinding is none
 }
@@ -197,7 +200,7 @@ pub fn observe(site: Site, night: Night, from: State, target: Target) -> Visit {
     (best.exposure.path.first() else overwound.pointing).winding - from.pointing.winding
 
   // These are in order of length. A star circles at most about once in a night, so a third lap
-  // can't make room that the second didn't.
+  // can't make room that the second didn't. `turned_way` in forecast.stet keeps the same order.
   back = if short_rotation > 0 { -1 } else { 1 }
   ways = [back, -back, 2 * back, -2 * back]
   spec short = best

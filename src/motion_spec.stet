@@ -1,5 +1,6 @@
-// Says when a mount can have caught a moving star, and how long it can follow one. Only claims use
-// this, and it shares no code with the visits that it judges.
+// Describes the mount's two kinds of motion. In a `Chase` it turns to catch a moving star, and in
+// `Tracking` it stays on a star that it already has. Only claims use this, and it shares no code
+// with the visits that it judges.
 import ./angles { Direction, full_turn, nearest_winding }
 import ./exposure { is_within }
 import ./mount { Pointing }
@@ -8,8 +9,9 @@ import ./site { Site }
 import ./sky { Coordinates, Instant }
 import ./visit { State, Target }
 
-// The mount picks its way by where the star stands at `ready`, which is the first second at which
-// the exposure would be allowed to start. That way is `laps` full turns clockwise of the short one.
+// A turn to a star, which `catch_up` in visit.stet makes. The mount picks its way by where the star
+// stands at `ready`, which is the first second at which the exposure would be allowed to start.
+// That way is `laps` full turns clockwise of the short one.
 pub spec data Chase { site: Site, star: Coordinates, from: State, ready: Instant, laps: Int }
 
 pub spec fn chase_of(site: Site, night: Night, from: State, target: Target, laps: Int) -> Chase {
@@ -45,38 +47,39 @@ pub spec fn Chase.winding(self, at: Instant) -> Int {
   nearest_winding(@from.pointing.winding, seen(@site, @star, at).azimuth) + @laps * full_turn
 }
 
-// A mount that points at `first` at `start`, and follows the star from then on.
-pub spec data Pursuit { site: Site, star: Coordinates, start: Instant, first: Pointing }
+// A wait with no turn, which tracking.stet follows. The mount points at `first` at `start`, and
+// stays on the star from then on.
+pub spec data Tracking { site: Site, star: Coordinates, start: Instant, first: Pointing }
 
-pub spec fn pursuit_of(site: Site, star: Coordinates, from: State) -> Pursuit {
-  Pursuit { site, star, start: from.at, first: from.pointing }
+pub spec fn tracking_of(site: Site, star: Coordinates, from: State) -> Tracking {
+  Tracking { site, star, start: from.at, first: from.pointing }
 }
 
-pub spec fn Pursuit.can_follow_until(self, end: Instant) -> Bool {
+pub spec fn Tracking.can_follow_until(self, end: Instant) -> Bool {
   every at in @start + 1..=end { @can_follow_at(at) }
 }
 
 // The mount is within its limits, and hasn't had to move too fast since the second before.
-pub spec fn Pursuit.can_follow_at(self, at: Instant) -> Bool {
+pub spec fn Tracking.can_follow_at(self, at: Instant) -> Bool {
   is_within(@site.mount.azimuth, @winding(at))
     and is_within(@site.mount.altitude, @altitude(at))
     and (@winding(at) - @winding(at - 1)).abs() <= @site.mount.azimuth.speed
     and (@altitude(at) - @altitude(at - 1)).abs() <= @site.mount.altitude.speed
 }
 
-pub spec fn Pursuit.points_at(self, at: Instant, pointing: Pointing) -> Bool {
+pub spec fn Tracking.points_at(self, at: Instant, pointing: Pointing) -> Bool {
   pointing.winding == @winding(at) and pointing.altitude == @altitude(at)
 }
 
 // Each second's winding is the nearest to the last one's, so it never jumps or resets.
-spec fn Pursuit.winding(self, at: Instant) -> Int {
+spec fn Tracking.winding(self, at: Instant) -> Int {
   decreases at - @start
 
   if at <= @start { return @first.winding }
   nearest_winding(@winding(at - 1), seen(@site, @star, at).azimuth)
 }
 
-spec fn Pursuit.altitude(self, at: Instant) -> Int {
+spec fn Tracking.altitude(self, at: Instant) -> Int {
   if at <= @start { @first.altitude } else { seen(@site, @star, at).altitude }
 }
 
